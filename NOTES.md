@@ -1,0 +1,16 @@
+# Notes
+
+## Open questions about the spec
+- **What if the requested share doesn't exceed the error setting?** The spec promises nothing. The query is refused, since its answer could lack combinations and look complete.
+- **How large is an oversized basket?** The spec gives no size. It's a setting, 20 different items by default. Repeats of an item don't count toward it.
+- **Does "above" include a tie?** No. A combination that's known to be in exactly the requested share isn't returned.
+- **How often is "usually"?** In more than half of the given item's baskets, unless the caller names another share. That share of its baskets is also what "association strength" is taken to mean.
+
+## Rules that must always hold
+1. A basket counts at most once toward a combination, however its items are ordered or repeated.
+2. A combination's true count lies within its bounds, even if it has been forgotten.
+3. The bounds are never further apart than the error setting's share of the baskets.
+4. Every combination above the share that I ask for is returned, if that share exceeds the error setting.
+5. An oversized basket is refused whole and changes no counts, and no other basket is refused.
+6. How reliably one item really accompanies another lies within the range that I'm given.
+7. What's too rare to matter is dropped, so a long stream of one-off items doesn't fill my memory.

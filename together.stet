@@ -1,0 +1,3 @@
+// Counts the pairs and triples of items that occur together in a stream of baskets.
+
+pub module
