@@ -1,0 +1,52 @@
+// Lossy counting (Manku and Motwani, 2002) of any kind of key. The caller decides when to sweep.
+
+// Bounds on how often something appeared: at least `seen` times, and at most `at_most()`.
+pub data Count {
+  seen: Int,          // The appearances since it was last dropped.
+  maybe_missed: Int,  // The most that it can have had before that.
+} where seen >= 0 and maybe_missed >= 0 and seen <= Int.max_value() - maybe_missed
+
+pub fn Count.at_most(self) -> Int { @seen + @maybe_missed }
+
+pub Count is Shown {
+  fn text(self) -> Text {
+    if @maybe_missed == 0 { "{@seen}" } else { "{@seen} to {@at_most()}" }
+  }
+}
+
+pub type LossyCounts<K: Key + Plain> {
+  pub readonly survivors: Map<K, Count>,
+  // A key that isn't a survivor has appeared at most once for each sweep.
+  pub readonly sweeps: Int,
+} where sweeps >= 0
+  claim every _, count in @survivors { count.maybe_missed <= @sweeps < count.at_most() }
+
+pub fn LossyCounts.new() -> LossyCounts<K> { LossyCounts { survivors: Map(), sweeps: 0 } }
+
+// The bounds of any key that isn't a survivor.
+pub fn LossyCounts.forgotten(self) -> Count { Count { seen: 0, maybe_missed: @sweeps } }
+
+pub fn LossyCounts.count(self, key: K) -> Count { @survivors.get(key) else @forgotten() }
+
+// Counts one appearance.
+pub fn LossyCounts.record(edit self, key: K) {
+  claim @sweeps == old @sweeps
+  claim @count(key).seen == (old self).count(key).seen + 1
+  claim @count(key).maybe_missed == (old self).count(key).maybe_missed
+  claim every other: K { other == key or @count(other) == (old self).count(other) }
+
+  @survivors.get_or_insert(key, @forgotten()).seen += 1
+}
+
+// Drops the keys that can't have appeared more than once for each sweep, counting this one.
+pub fn LossyCounts.sweep(edit self) {
+  claim @sweeps == old @sweeps + 1
+  claim every key: K {
+    before = (old self).count(key)
+    @count(key) == if before.at_most() > @sweeps { before } else { @forgotten() }
+  }
+
+  sweeps = @sweeps + 1
+  @survivors.retain((_, count) => count.at_most() > sweeps)
+  @sweeps = sweeps
+}
