@@ -1,0 +1,37 @@
+// Numbers the items, so that a combination is a small key, and its items have an order even if
+// their own type has none.
+
+pub type Id = Int
+
+// An id is never reused, so a new item can't inherit the counts of one that was dropped.
+pub type Ids<Item: Key + Copy + Owned> {
+  pub readonly by_item: Map<Item, Id>,
+  pub readonly items: Map<Id, Item>,
+  pub readonly next: Id,
+}
+  claim every item, id in @by_item { @items.get(id) == item }
+  claim every id, item in @items { @by_item.get(item) == id and id < @next }
+
+pub fn Ids.new() -> Ids<Item> { Ids { by_item: Map(), items: Map(), next: 0 } }
+
+// Returns the item's id, which is a new one if it had none.
+pub fn Ids.assign(edit self, item: Item) -> Id {
+  claim result == ((old @by_item).get(item) else old @next)
+  claim @by_item.get(item) == result and @next >= old @next
+  claim every other: Item {
+    other == item or @by_item.get(other) == (old @by_item).get(other)
+  }
+
+  if @by_item.get(item) is some(known) { return known }
+  id = @next
+  @next += 1
+  @by_item[item] = id
+  @items[id] = item
+  id
+}
+
+// Drops the items whose ids aren't needed any more.
+pub fn Ids.retain(edit self, is_needed: pure fn(Id) -> Bool) {
+  @by_item.retain((_, id) => is_needed(id))
+  @items.retain((id, _) => is_needed(id))
+}
