@@ -1,3 +1,85 @@
-// Counts the pairs and triples of items that occur together in a stream of baskets.
+// Counts the pairs and triples of items that occur together in a stream of baskets. Rare ones are
+// dropped as the stream goes on, so each answer comes with bounds on what was forgotten.
 
 pub module
+
+import ./src/groups { Group }
+import ./src/ids { Ids }
+import ./src/lossy { LossyCounts }
+import ./src/shares
+
+pub type Fraction = shares.Fraction
+
+pub type Count = lossy.Count
+pub type Share = shares.Share
+pub type ErrorShare = shares.ErrorShare
+
+// A smaller limit would refuse every basket that has a pair.
+pub type BasketLimit = Int where it >= 2
+
+// A basket had more different items than the counter allows.
+pub data Oversized { max_basket_size: Int }
+
+pub Oversized is Shown {
+  fn text(self) -> LogLine {
+    "the basket has more different items than max_basket_size, which is {@max_basket_size}"
+  }
+}
+
+// An item can be of any type that a Map could keep as its key.
+pub type Counter<Item: Key + Copy + Owned> {
+  pub readonly error: ErrorShare,
+  pub readonly max_basket_size: BasketLimit,
+  pub readonly baskets: Size,  // How many have been accepted.
+  ids: Ids<Item>,
+  counts: LossyCounts<Group>,
+}
+
+// A count's bounds are never further apart than `error` times the number of baskets. Memory grows
+// with 1 / error, and both time and memory grow with the cube of a basket's size.
+pub fn Counter.new(error: ErrorShare, max_basket_size: BasketLimit = 20) -> Counter<Item> {
+  Counter { error, max_basket_size, baskets: 0, ids: Ids.new(), counts: LossyCounts.new() }
+}
+
+// Counts each combination in the basket once, whatever the order of its items and their repeats.
+// A basket that's refused changes nothing.
+pub fn Counter.add(edit self, basket: [Item]) fails Oversized {
+  items = different_items(basket, @max_basket_size)
+  var basket_ids = items.map(item => @ids.assign(item))
+  basket_ids.sort()
+  groups.record_groups(edit @counts, basket_ids)
+  @baskets += 1
+
+  if @baskets % shares.baskets_per_miss(@error) == 0 {
+    @counts.sweep()
+    @ids.retain(id => @counts.survivors.has(:single(id)))
+  }
+}
+
+// It stops at the first item too many, so that a huge basket takes no more memory than a full one.
+fn different_items<Item: Key + Copy>(basket: [Item], limit: BasketLimit) -> Set<Item> {
+  var items = Set<Item>()
+  for item in basket {
+    items.add(item)
+    if items.size > limit { fail Oversized { max_basket_size: limit } }
+  }
+
+  items
+}
+
+// Bounds on the number of baskets that had the item.
+pub fn Counter.item_count(self, item: Item) -> Count { @triple_count(item, item, item) }
+
+// Bounds on the number of baskets that had both items.
+pub fn Counter.pair_count(self, a: Item, b: Item) -> Count { @triple_count(a, b, b) }
+
+// Bounds on the number of baskets that had all three items, which needn't be different.
+pub fn Counter.triple_count(self, a: Item, b: Item, c: Item) -> Count {
+  first = @ids.by_item.get(a) else return @counts.forgotten()
+  second = @ids.by_item.get(b) else return @counts.forgotten()
+  third = @ids.by_item.get(c) else return @counts.forgotten()
+  @counts.count(Group.of(first, second, third))
+}
+
+// The number of items, pairs and triples that are held in memory.
+pub fn Counter.survivor_count(self) -> Size { @counts.survivors.size }

@@ -1,0 +1,21 @@
+// Shares of a number of baskets. They're exact decimals, since a float's rounding could put a
+// count on the wrong side of a threshold.
+
+pub type Fraction = Decimal(9)
+
+// From 0 for none to 1 for all, so 0.05 is 5%.
+pub type Share = Fraction where 0 <= it <= 1
+
+// The share of the baskets by which a count may be uncertain. With 0 nothing could be dropped, and
+// with 1 no share could be asked for.
+pub type ErrorShare = Fraction where 0 < it < 1
+
+// The `units` of a share of 1.
+pub const whole = 1_000_000_000
+
+// The fewest baskets of which one is no more than this share.
+pub fn baskets_per_miss(error: ErrorShare) -> Int {
+  claim (result - 1) * error.units < whole <= result * error.units
+
+  whole.ceil_div(error.units)
+}

@@ -1,0 +1,76 @@
+fn exactly(seen: Size) -> Count { Count { seen, maybe_missed: 0 } }
+
+fn Counter.add_times(edit self, times: Int, basket: [Item]) {
+  for _ in 0..times { @add(basket) }
+}
+
+test "a combination counts once in a basket, whatever the order and the repeats" {
+  var tags = Counter<Text>.new(0.01)
+  tags.add(["tea", "milk", "tea", "jam", "milk"])
+  tags.add(["milk", "tea"])
+  expect tags.item_count("tea") == exactly(2)
+  expect tags.pair_count("tea", "milk") == exactly(2)
+  expect tags.pair_count("milk", "tea") == exactly(2)
+  expect tags.triple_count("jam", "tea", "milk") == exactly(1)
+  expect tags.pair_count("tea", "soap") == exactly(0)
+}
+
+test "an oversized basket changes nothing, even when a sweep is due" {
+  var counter = Counter<Int>.new(0.5, max_basket_size: 3)
+  counter.add([1, 2, 3])
+  before = counter
+  expect counter.add([1, 2, 3, 4]) fails Oversized { max_basket_size: 3 }
+  expect counter == before
+}
+
+test "repeats don't make a basket oversized" {
+  var counter = Counter<Int>.new(0.01, max_basket_size: 2)
+  counter.add([1, 2, 1, 2, 2])
+  expect counter.pair_count(1, 2) == exactly(1)
+}
+
+test "a basket may have 20 items by default" {
+  var counter = Counter<Int>.new(0.01)
+  counter.add(List.filled_by(20, i => i))
+  expect counter.add(List.filled_by(21, i => i)) fails Oversized { max_basket_size: 20 }
+  expect counter.survivor_count() == 20 + 190 + 1140
+}
+
+test "an empty basket is still a basket" {
+  var counter = Counter<Int>.new(0.01)
+  counter.add([])
+  expect counter.baskets == 1
+}
+
+test "a rare pair is dropped, and records what it may have missed when it comes back" {
+  var counter = Counter<Int>.new(0.1)
+  counter.add_times(2, [1, 2])
+  counter.add_times(17, [1])
+  expect counter.pair_count(1, 2) == exactly(2)
+  counter.add([1])
+  expect counter.pair_count(1, 2) == Count { seen: 0, maybe_missed: 2 }
+  counter.add([2, 1])
+  expect counter.pair_count(1, 2) == Count { seen: 1, maybe_missed: 2 }
+}
+
+test "a long stream of one-off items doesn't fill memory" {
+  var counter = Counter<Int>.new(0.1)
+  for n in 0..5000 {
+    counter.add([-1, -2, n])
+
+    // Three groups stay, and each of up to nine baskets since the last sweep adds four.
+    expect counter.survivor_count() <= 3 + 9 * 4
+    expect counter.ids.by_item.size <= 2 + 9 and counter.ids.items.size <= 2 + 9
+  }
+
+  expect counter.pair_count(-1, -2) == exactly(5000)
+}
+
+type Symptom = hang | signal(Int) | in_module(Text)
+
+test "items needn't have an order" {
+  var crashes = Counter<Symptom>.new(0.01)
+  crashes.add([:signal(11), :in_module("gpu")])
+  crashes.add([:in_module("gpu"), :hang, :signal(11)])
+  expect crashes.pair_count(:in_module("gpu"), :signal(11)) == exactly(2)
+}
