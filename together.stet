@@ -26,6 +26,19 @@ pub Oversized is Shown {
   }
 }
 
+// A share was asked for that doesn't exceed the error setting. A combination above it may have been
+// dropped, so an answer could look complete when it wasn't.
+pub data ShareTooSmall { share: Share, error: ErrorShare }
+
+pub ShareTooSmall is Shown {
+  fn text(self) -> LogLine {
+    "the share {@share} doesn't exceed the error setting, {@error}"
+  }
+}
+
+// Two or three different items, in no particular order, and how many baskets had them all.
+pub data Combination<Item: Owned> { items: List<Item>, count: Count }
+
 // An item can be of any type that a Map could keep as its key.
 pub type Counter<Item: Key + Copy + Owned> {
   pub readonly error: ErrorShare,
@@ -79,6 +92,31 @@ pub fn Counter.triple_count(self, a: Item, b: Item, c: Item) -> Count {
   second = @ids.by_item.get(b) else return @counts.forgotten()
   third = @ids.by_item.get(c) else return @counts.forgotten()
   @counts.count(Group.of(first, second, third))
+}
+
+// Returns every pair and triple that may be in more than this share of the baskets, most seen
+// first. Each of them is certainly in more than that share less the error setting.
+pub fn Counter.frequent(self, share: Share) -> List<Combination<Item>> fails ShareTooSmall {
+  if share <= @error { fail ShareTooSmall { share, error: @error } }
+
+  var found = List<Combination<Item>>()
+  for group, count in @counts.survivors {
+    if group is not :single(_) and shares.exceeds(count.at_most(), @baskets, share) {
+      found.push(Combination { items: @items_of(group), count })
+    }
+  }
+
+  found.sort_by(combination => -combination.count.seen)
+  found
+}
+
+// A survivor's items all have ids, since an item is never dropped before its combinations.
+fn Counter.items_of(self, group: Group) -> List<Item> {
+  match group {
+    :single(a) => [@ids.items[a]]
+    :pair(a, b) => [@ids.items[a], @ids.items[b]]
+    :triple(a, b, c) => [@ids.items[a], @ids.items[b], @ids.items[c]]
+  }
 }
 
 // The number of items, pairs and triples that are held in memory.

@@ -74,3 +74,32 @@ test "items needn't have an order" {
   crashes.add([:in_module("gpu"), :hang, :signal(11)])
   expect crashes.pair_count(:in_module("gpu"), :signal(11)) == exactly(2)
 }
+
+test "frequent pairs and triples come most seen first" {
+  var counter = Counter<Int>.new(0.01)
+  counter.add_times(3, [1, 2, 3])
+  counter.add_times(5, [3, 2])
+  counter.add_times(2, [4, 5])  // This is exactly the share, and so isn't above it.
+  expect counter.frequent(0.2).map(found => "{found.items}: {found.count}")
+    == ["[2, 3]: 8", "[1, 2]: 3", "[1, 2, 3]: 3", "[1, 3]: 3"]
+}
+
+test "a pair is frequent even if it takes its forgotten appearances to pass the share" {
+  var counter = Counter<Int>.new(0.1)
+  for _ in 0..9 {
+    counter.add([1, 2])
+    counter.add_times(9, [])
+  }
+
+  counter.add_times(2, [1, 2])
+  counter.add_times(8, [])
+  expect counter.frequent(0.109)
+    == [Combination { items: [1, 2], count: Count { seen: 2, maybe_missed: 9 } }]
+}
+
+test "a share has to exceed the error setting" {
+  counter = Counter<Int>.new(0.1)
+  expect counter.frequent(0) fails ShareTooSmall { share: 0, error: 0.1 }
+  expect counter.frequent(0.1) fails ShareTooSmall { share: 0.1, error: 0.1 }
+  expect counter.frequent(0.100000001).is_empty()
+}

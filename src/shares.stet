@@ -19,3 +19,10 @@ pub fn baskets_per_miss(error: ErrorShare) -> Int {
 
   whole.ceil_div(error.units)
 }
+
+// Whether the part is more than this share of the total.
+pub fn exceeds(part: Int, total: Int, share: Share) -> Bool {
+  claim result == (part * whole > total * share.units)
+
+  i128(part) * whole > i128(total) * share.units
+}

@@ -2,3 +2,9 @@ expect baskets_per_miss(0.001) == 1000
 expect baskets_per_miss(0.3) == 4
 expect baskets_per_miss(0.000000001) == 1_000_000_000
 expect baskets_per_miss(0.999999999) == 2
+
+// In floats, 0.57 * 100 is just under 57.
+expect not exceeds(57, 100, 0.57)
+expect exceeds(58, 100, 0.57)
+expect exceeds(Int.max_value() / 2 + 1, Int.max_value(), 0.5)
+expect not exceeds(Int.max_value() / 2, Int.max_value(), 0.5)

@@ -1,0 +1,91 @@
+// Compares the package, as a user sees it, with a list of all the baskets that it should accept.
+
+import random
+import together { Count, Counter, ErrorShare, Oversized, Share }
+
+// With so few items, generated baskets often overlap.
+type Item = tea | milk | jam | bread | soap | rice
+
+const billion = 1_000_000_000
+const max_basket_size = 4
+const errors: List<ErrorShare> = [0.03, 0.1, 0.3, 0.5]
+
+fn true_count(baskets: [List<Item>], items: [Item]) -> Int {
+  baskets.count(basket => items.all(item => basket.has(item)))
+}
+
+// Every set of one, two or three items.
+fn small_sets() -> List<List<Item>> {
+  List
+    .filled_by(64, bits => Item.all.filter(item => ((bits >> Int(item)) & 1) == 1))
+    .filter(items => 1 <= items.size <= 3)
+}
+
+fn reported_count(counter: Counter<Item>, items: [Item]) -> Count {
+  match items {
+    [a] => counter.item_count(a)
+    [a, b] => counter.pair_count(a, b)
+    [a, b, c] => counter.triple_count(a, b, c)
+    else => panic("not a small set")
+  }
+}
+
+fn check_counts(counter: Counter<Item>, baskets: [List<Item>]) {
+  expect counter.baskets == baskets.size
+  for items in small_sets() {
+    count = reported_count(counter, items)
+    expect count.seen <= true_count(baskets, items) <= count.at_most()
+    expect count.maybe_missed * billion <= counter.error.units * baskets.size
+  }
+}
+
+fn check_frequent(counter: Counter<Item>, baskets: [List<Item>], share: Share) {
+  found = counter.frequent(share)
+  expect found.map(combination => -combination.count.seen).is_sorted()
+  for combination in found {
+    items = combination.items
+    expect 2 <= items.size <= 3 and Set.of(items).size == items.size
+    expect combination.count == reported_count(counter, items)
+    expect true_count(baskets, items) * billion > (share - counter.error).units * baskets.size
+  }
+
+  for items in small_sets().filter(set => set.size > 1) {
+    times_found = found.count(combination => Set.of(combination.items) == Set.of(items))
+    is_frequent = true_count(baskets, items) * billion > share.units * baskets.size
+    expect if is_frequent { times_found == 1 } else { times_found <= 1 }
+  }
+}
+
+// Feeds in the stream, and checks every kind of answer after each `interval` baskets.
+fn check_stream(stream: [List<Item>], error: ErrorShare, interval: Int) {
+  var counter = Counter<Item>.new(error, max_basket_size), accepted = List<List<Item>>()
+  for at, basket in stream {
+    if Item.all.count(item => basket.has(item)) > max_basket_size {
+      expect counter.add(basket) fails Oversized { .. }
+    } else {
+      counter.add(basket)
+      accepted.push(basket)
+    }
+
+    if at % interval != 0 { continue }
+    check_counts(counter, accepted)
+    check_frequent(counter, accepted, error + 0.000000001)
+    check_frequent(counter, accepted, error * 2)
+  }
+}
+
+test "answers agree with the true counts after every basket" (stream: List<List<Item>>) {
+  for error in errors { check_stream(stream, error, 1) }
+}
+
+test "answers agree with the true counts as items go in and out of fashion" {
+  var rng = random.new(each(0..5)), stream = List<List<Item>>()
+  for _ in 0..10 {
+    rarities = Item.all.map(_ => 1 << rng.below(7))
+    for _ in 0..60 {
+      stream.push(Item.all.filter(item => rng.below(rarities[Int(item)]) == 0))
+    }
+  }
+
+  check_stream(stream, each(errors), 7)
+}
