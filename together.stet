@@ -39,6 +39,20 @@ pub ShareTooSmall is Shown {
 // Two or three different items, in no particular order, and how many baskets had them all.
 pub data Combination<Item: Owned> { items: List<Item>, count: Count }
 
+// Bounds on the share of one item's baskets that also had another. Association rules call that
+// share the confidence.
+pub data Reliability { at_least: Share, at_most: Share }
+
+// An item that accompanies a given one. `count` is of the baskets that had both.
+pub data Companion<Item: Owned> { item: Item, count: Count, reliability: Reliability }
+
+pub data Suggestions<Item: Owned> {
+  companions: List<Companion<Item>>,
+  // No other item is more reliable than this. It's the share that was asked for, unless the given
+  // item is so rare that a more reliable companion may have been dropped.
+  others_at_most: Share,
+}
+
 // An item can be of any type that a Map could keep as its key.
 pub type Counter<Item: Key + Copy + Owned> {
   pub readonly error: ErrorShare,
@@ -116,6 +130,34 @@ fn Counter.items_of(self, group: Group) -> List<Item> {
     :single(a) => [@ids.items[a]]
     :pair(a, b) => [@ids.items[a], @ids.items[b]]
     :triple(a, b, c) => [@ids.items[a], @ids.items[b], @ids.items[c]]
+  }
+}
+
+// Suggests the items that may be in more than this share of the baskets that had the given one,
+// unless their pair with it has been dropped. The highest `reliability.at_least` comes first.
+pub fn Counter.suggest(self, given: Item, share: Share = 0.5) -> Suggestions<Item> {
+  given_at_most = @item_count(given).at_most()
+  if given_at_most == 0 { return Suggestions { companions: [], others_at_most: share } }
+
+  var companions = List<Companion<Item>>()
+  for item, _ in @ids.by_item {
+    count = @pair_count(given, item)
+    if item != given and count.seen > 0 and shares.exceeds(count.at_most(), given_at_most, share) {
+      companions.push(Companion { item, count, reliability: reliability(count, given_at_most) })
+    }
+  }
+
+  companions.sort_by(companion => -companion.count.seen)
+  forgotten = reliability(@counts.forgotten(), given_at_most)
+  Suggestions { companions, others_at_most: max(share, forgotten.at_most) }
+}
+
+// Both ends divide by the item's upper bound. That's right for the upper end too, because whatever
+// the item's bound overstates, the pair's bound overstates as well.
+fn reliability(pair: Count, given_at_most: Int) -> Reliability {
+  Reliability {
+    at_least: shares.rounded_down(pair.seen, given_at_most),
+    at_most: shares.rounded_up(pair.at_most(), given_at_most),
   }
 }
 

@@ -103,3 +103,40 @@ test "a share has to exceed the error setting" {
   expect counter.frequent(0.1) fails ShareTooSmall { share: 0.1, error: 0.1 }
   expect counter.frequent(0.100000001).is_empty()
 }
+
+test "suggestions are what's in more than half of an item's baskets, most reliable first" {
+  var counter = Counter<Text>.new(0.001)
+  counter.add_times(2, ["tea", "jam", "sugar", "milk"])
+  counter.add(["tea", "sugar", "milk"])
+  counter.add(["tea", "milk"])
+  counter.add_times(6, ["milk"])
+  suggestions = counter.suggest("tea")
+  expect suggestions.companions.map(companion => companion.item) == ["milk", "sugar"]
+  expect suggestions.companions[1].reliability == Reliability { at_least: 0.75, at_most: 0.75 }
+  expect suggestions.others_at_most == 0.5
+
+  // Milk always comes with tea, but tea doesn't usually come with milk.
+  expect counter.suggest("milk").companions.is_empty()
+  expect counter.suggest("milk", 0.3).companions.map(companion => companion.item) == ["tea"]
+}
+
+test "what was forgotten widens a reliability's range" {
+  var counter = Counter<Int>.new(0.1)
+  counter.add_times(20, [])
+  counter.add_times(6, [1, 2])
+  counter.add_times(2, [1])
+
+  // Item 1 may have been in two earlier baskets, with or without item 2.
+  expect counter.suggest(1).companions[0].reliability == Reliability { at_least: 0.6, at_most: 0.8 }
+}
+
+test "an item that was dropped may have had any companion" {
+  var counter = Counter<Int>.new(0.1)
+  counter.add([1, 2])
+  counter.add_times(9, [3])
+  expect counter.suggest(1) == Suggestions { companions: [], others_at_most: 1 }
+}
+
+test "an empty counter has no suggestions" {
+  expect Counter<Int>.new(0.1).suggest(1) == Suggestions { companions: [], others_at_most: 0.5 }
+}

@@ -26,3 +26,21 @@ pub fn exceeds(part: Int, total: Int, share: Share) -> Bool {
 
   i128(part) * whole > i128(total) * share.units
 }
+
+// The largest share that's no more than part / total.
+pub fn rounded_down(part: Int, total: Int) -> Share {
+  require 0 <= part <= total, total > 0
+
+  claim result.units * total <= part * whole < (result.units + 1) * total
+
+  Fraction.units(whole.mul_div(part, total, :floor) else never)
+}
+
+// The smallest share that's no less than part / total.
+pub fn rounded_up(part: Int, total: Int) -> Share {
+  require 0 <= part <= total, total > 0
+
+  claim (result.units - 1) * total < part * whole <= result.units * total
+
+  1 - rounded_down(total - part, total)
+}

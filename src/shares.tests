@@ -8,3 +8,7 @@ expect not exceeds(57, 100, 0.57)
 expect exceeds(58, 100, 0.57)
 expect exceeds(Int.max_value() / 2 + 1, Int.max_value(), 0.5)
 expect not exceeds(Int.max_value() / 2, Int.max_value(), 0.5)
+
+expect rounded_down(2, 3) == 0.666666666 and rounded_up(2, 3) == 0.666666667
+expect rounded_down(1, 4) == 0.25 and rounded_up(1, 4) == 0.25
+expect rounded_down(1, Int.max_value()) == 0 and rounded_up(1, Int.max_value()) == 0.000000001

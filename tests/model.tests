@@ -56,6 +56,27 @@ fn check_frequent(counter: Counter<Item>, baskets: [List<Item>], share: Share) {
   }
 }
 
+fn check_suggestions(counter: Counter<Item>, baskets: [List<Item>], given: Item, share: Share) {
+  suggestions = counter.suggest(given, share)
+  companions = suggestions.companions
+  expect companions.map(companion => -companion.reliability.at_least.units).is_sorted()
+  expect companions.all(companion => companion.item != given)
+
+  given_count = true_count(baskets, [given])
+  for other in Item.all.filter(item => item != given) {
+    both = true_count(baskets, [given, other]) * billion
+    match companions.filter(companion => companion.item == other) {
+      [] => expect both <= suggestions.others_at_most.units * given_count
+      [found] => {
+        range = found.reliability
+        expect range.at_least.units * given_count <= both <= range.at_most.units * given_count
+        expect range.at_most > share and found.count == counter.pair_count(given, other)
+      }
+      else => panic("{other} was suggested twice")
+    }
+  }
+}
+
 // Feeds in the stream, and checks every kind of answer after each `interval` baskets.
 fn check_stream(stream: [List<Item>], error: ErrorShare, interval: Int) {
   var counter = Counter<Item>.new(error, max_basket_size), accepted = List<List<Item>>()
@@ -71,6 +92,10 @@ fn check_stream(stream: [List<Item>], error: ErrorShare, interval: Int) {
     check_counts(counter, accepted)
     check_frequent(counter, accepted, error + 0.000000001)
     check_frequent(counter, accepted, error * 2)
+    for given in Item.all {
+      check_suggestions(counter, accepted, given, 0)
+      check_suggestions(counter, accepted, given, 0.5)
+    }
   }
 }
 
