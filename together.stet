@@ -3,13 +3,13 @@
 
 pub module
 
-import ./src/groups { Group }
-import ./src/ids { Ids }
-import ./src/lossy { LossyCounts }
+import ./src/combinations { Combinations }
+import ./src/lossy
 import ./src/shares
 
 pub type Fraction = shares.Fraction
 
+pub type Combination<Item: Owned> = combinations.Combination<Item>
 pub type Count = lossy.Count
 pub type Share = shares.Share
 pub type ErrorShare = shares.ErrorShare
@@ -36,9 +36,6 @@ pub ShareTooSmall is Shown {
   }
 }
 
-// Two or three different items, in no particular order, and how many baskets had them all.
-pub data Combination<Item: Owned> { items: List<Item>, count: Count }
-
 // Bounds on the share of one item's baskets that also had another. Association rules call that
 // share the confidence.
 pub data Reliability { at_least: Share, at_most: Share }
@@ -58,29 +55,21 @@ pub type Counter<Item: Key + Copy + Owned> {
   pub readonly error: ErrorShare,
   pub readonly max_basket_size: BasketLimit,
   pub readonly baskets: Size,  // How many have been accepted.
-  ids: Ids<Item>,
-  counts: LossyCounts<Group>,
+  combinations: Combinations<Item>,
 }
 
 // A count's bounds are never further apart than `error` times the number of baskets. Memory grows
 // with 1 / error, and both time and memory grow with the cube of a basket's size.
 pub fn Counter.new(error: ErrorShare, max_basket_size: BasketLimit = 20) -> Counter<Item> {
-  Counter { error, max_basket_size, baskets: 0, ids: Ids.new(), counts: LossyCounts.new() }
+  Counter { error, max_basket_size, baskets: 0, combinations: Combinations.new() }
 }
 
 // Counts each combination in the basket once, whatever the order of its items and their repeats.
 // A basket that's refused changes nothing.
 pub fn Counter.add(edit self, basket: [Item]) fails Oversized {
-  items = different_items(basket, @max_basket_size)
-  var basket_ids = items.map(item => @ids.assign(item))
-  basket_ids.sort()
-  groups.record_groups(edit @counts, basket_ids)
+  @combinations.record(different_items(basket, @max_basket_size))
   @baskets += 1
-
-  if @baskets % shares.baskets_per_miss(@error) == 0 {
-    @counts.sweep()
-    @ids.retain(id => @counts.survivors.has(:single(id)))
-  }
+  if @baskets % shares.baskets_per_miss(@error) == 0 { @combinations.sweep() }
 }
 
 // It stops at the first item too many, so that a huge basket takes no more memory than a full one.
@@ -102,10 +91,7 @@ pub fn Counter.pair_count(self, a: Item, b: Item) -> Count { @triple_count(a, b,
 
 // Bounds on the number of baskets that had all three items, which needn't be different.
 pub fn Counter.triple_count(self, a: Item, b: Item, c: Item) -> Count {
-  first = @ids.by_item.get(a) else return @counts.forgotten()
-  second = @ids.by_item.get(b) else return @counts.forgotten()
-  third = @ids.by_item.get(c) else return @counts.forgotten()
-  @counts.count(Group.of(first, second, third))
+  @combinations.count(a, b, c)
 }
 
 // Returns every pair and triple that may be in more than this share of the baskets, most seen
@@ -113,24 +99,9 @@ pub fn Counter.triple_count(self, a: Item, b: Item, c: Item) -> Count {
 pub fn Counter.frequent(self, share: Share) -> List<Combination<Item>> fails ShareTooSmall {
   if share <= @error { fail ShareTooSmall { share, error: @error } }
 
-  var found = List<Combination<Item>>()
-  for group, count in @counts.survivors {
-    if group is not :single(_) and shares.exceeds(count.at_most(), @baskets, share) {
-      found.push(Combination { items: @items_of(group), count })
-    }
-  }
-
+  var found = @combinations.above(shares.part_of(@baskets, share))
   found.sort_by(combination => -combination.count.seen)
   found
-}
-
-// A survivor's items all have ids, since an item is never dropped before its combinations.
-fn Counter.items_of(self, group: Group) -> List<Item> {
-  match group {
-    :single(a) => [@ids.items[a]]
-    :pair(a, b) => [@ids.items[a], @ids.items[b]]
-    :triple(a, b, c) => [@ids.items[a], @ids.items[b], @ids.items[c]]
-  }
 }
 
 // Suggests the items that may be in more than this share of the baskets that had the given one,
@@ -139,16 +110,17 @@ pub fn Counter.suggest(self, given: Item, share: Share = 0.5) -> Suggestions<Ite
   given_at_most = @item_count(given).at_most()
   if given_at_most == 0 { return Suggestions { companions: [], others_at_most: share } }
 
+  threshold = shares.part_of(given_at_most, share)
   var companions = List<Companion<Item>>()
-  for item, _ in @ids.by_item {
+  for item, _ in @combinations.ids.by_item {
     count = @pair_count(given, item)
-    if item != given and count.seen > 0 and shares.exceeds(count.at_most(), given_at_most, share) {
+    if item != given and count.seen > 0 and count.at_most() > threshold {
       companions.push(Companion { item, count, reliability: reliability(count, given_at_most) })
     }
   }
 
   companions.sort_by(companion => -companion.count.seen)
-  forgotten = reliability(@counts.forgotten(), given_at_most)
+  forgotten = reliability(@combinations.counts.forgotten(), given_at_most)
   Suggestions { companions, others_at_most: max(share, forgotten.at_most) }
 }
 
@@ -162,4 +134,4 @@ fn reliability(pair: Count, given_at_most: Int) -> Reliability {
 }
 
 // The number of items, pairs and triples that are held in memory.
-pub fn Counter.survivor_count(self) -> Size { @counts.survivors.size }
+pub fn Counter.survivor_count(self) -> Size { @combinations.counts.survivors.size }

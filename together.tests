@@ -60,7 +60,8 @@ test "a long stream of one-off items doesn't fill memory" {
 
     // Three groups stay, and each of up to nine baskets since the last sweep adds four.
     expect counter.survivor_count() <= 3 + 9 * 4
-    expect counter.ids.by_item.size <= 2 + 9 and counter.ids.items.size <= 2 + 9
+    numbering = counter.combinations.ids
+    expect numbering.by_item.size <= 2 + 9 and numbering.items.size <= 2 + 9
   }
 
   expect counter.pair_count(-1, -2) == exactly(5000)

@@ -1,6 +1,6 @@
 // The groups of one, two and three items that a basket holds.
 
-import ./ids { Id }
+import ./ids { Id, is_rising }
 import ./lossy { LossyCounts }
 
 // A group's ids are in rising order. Single items are counted too, since a pair's strength is
@@ -16,22 +16,81 @@ pub fn Group.of(a: Id, b: Id, c: Id) -> Group {
   if low < middle < high { :triple(low, middle, high) } else { :pair(low, high) }
 }
 
-pub spec fn is_rising(ids: [Id]) -> Bool {
-  every j in 0..ids.size {
-    every i in 0..j { ids[i] < ids[j] }
+// Whether the group's ids are in rising order, and are all in the basket.
+pub spec fn Group.is_in(self, basket: [Id]) -> Bool {
+  match self {
+    :single(a) => basket.has(a)
+    :pair(a, b) => a < b and basket.has(a) and basket.has(b)
+    :triple(a, b, c) => a < b < c and basket.has(a) and basket.has(b) and basket.has(c)
   }
 }
 
 // Counts one appearance of each group in the basket.
 pub fn record_groups(edit counts: LossyCounts<Group>, basket: [Id]) {
   proved require is_rising(basket)
+  claim counts.sweeps == old counts.sweeps
+  claim every group: Group {
+    counts.count(group).follows((old counts).count(group), group.is_in(basket))
+  }
 
   for i, a in basket {
-    counts.record(:single(a))
-    for j in i + 1..basket.size {
-      b = basket[j]
-      counts.record(:pair(a, b))
-      for k in j + 1..basket.size { counts.record(:triple(a, b, basket[k])) }
+    invariant counts.sweeps == old counts.sweeps
+    invariant every group: Group {
+      is_done = group.is_in(basket) and not group.is_in(basket[i..])
+      counts.count(group).follows((old counts).count(group), is_done)
     }
+
+    record_groups_from(edit counts, a, basket[i + 1..])
+  }
+}
+
+// Counts the groups that begin with `a`, and take any other ids from `later`.
+fn record_groups_from(edit counts: LossyCounts<Group>, a: Id, later: [Id]) {
+  proved require is_rising(later)
+  claim counts.sweeps == old counts.sweeps
+  claim every group: Group {
+    is_counted = match group {
+      :single(x) => x == a
+      :pair(x, y) => x == a and later.has(y)
+      :triple(x, y, z) => x == a and y < z and later.has(y) and later.has(z)
+    }
+
+    counts.count(group).follows((old counts).count(group), is_counted)
+  }
+
+  counts.record(:single(a))
+  for j, b in later {
+    invariant counts.sweeps == old counts.sweeps
+    invariant every group: Group {
+      is_done = match group {
+        :single(x) => x == a
+        :pair(x, y) => x == a and later[..j].has(y)
+        :triple(x, y, z) => x == a and y < z and later[..j].has(y) and later.has(z)
+      }
+
+      counts.count(group).follows((old counts).count(group), is_done)
+    }
+
+    counts.record(:pair(a, b))
+    record_triples(edit counts, a, b, later[j + 1..])
+  }
+}
+
+fn record_triples(edit counts: LossyCounts<Group>, a: Id, b: Id, later: [Id]) {
+  proved require is_rising(later)
+  claim counts.sweeps == old counts.sweeps
+  claim every group: Group {
+    is_counted = group is :triple(x, y, z) and x == a and y == b and later.has(z)
+    counts.count(group).follows((old counts).count(group), is_counted)
+  }
+
+  for k, c in later {
+    invariant counts.sweeps == old counts.sweeps
+    invariant every group: Group {
+      is_done = group is :triple(x, y, z) and x == a and y == b and later[..k].has(z)
+      counts.count(group).follows((old counts).count(group), is_done)
+    }
+
+    counts.record(:triple(a, b, c))
   }
 }

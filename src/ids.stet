@@ -30,6 +30,49 @@ pub fn Ids.assign(edit self, item: Item) -> Id {
   id
 }
 
+pub spec fn is_rising(ids: [Id]) -> Bool {
+  every j in 0..ids.size {
+    every i in 0..j { ids[i] < ids[j] }
+  }
+}
+
+// Returns the ids of all the items, in rising order.
+pub fn Ids.assign_all(edit self, items: Set<Item>) -> List<Id> {
+  claim is_rising(result)
+  claim every item in items { @by_item.has(item) }
+  claim every id: Id {
+    result.has(id) == (@items.get(id) is some(item) and items.has(item))
+  }
+
+  claim @extends(old self)
+
+  var assigned = List<Id>()
+  for item in items {
+    invariant @extends(old self)
+    invariant every other in items { _rest.has(other) or @by_item.has(other) }
+    invariant every id: Id {
+      assigned.has(id)
+        == (@items.get(id) is some(other) and items.has(other) and not _rest.has(other))
+    }
+
+    invariant every j in 0..assigned.size {
+      every i in 0..j { assigned[i] != assigned[j] }
+    }
+
+    assigned.push(@assign(item))
+  }
+
+  assigned.sort()
+  assigned
+}
+
+// Whether every item has kept the id that it had, and any others have new ones.
+pub spec fn Ids.extends(self, earlier: Ids<Item>) -> Bool {
+  @next >= earlier.next
+    and (every item, id in earlier.by_item { @by_item.get(item) == id })
+    and every item, id in @by_item { earlier.by_item.has(item) or id >= earlier.next }
+}
+
 // Drops the items whose ids aren't needed any more.
 pub fn Ids.retain(edit self, is_needed: pure fn(Id) -> Bool) {
   @by_item.retain((_, id) => is_needed(id))

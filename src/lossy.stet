@@ -8,6 +8,11 @@ pub data Count {
 
 pub fn Count.at_most(self) -> Int { @seen + @maybe_missed }
 
+// Whether this is the earlier count with one more appearance if there was one, and else unchanged.
+pub spec fn Count.follows(self, earlier: Count, has_appeared: Bool) -> Bool {
+  @maybe_missed == earlier.maybe_missed and @seen == earlier.seen + if has_appeared { 1 } else { 0 }
+}
+
 pub Count is Shown {
   fn text(self) -> Text {
     if @maybe_missed == 0 { "{@seen}" } else { "{@seen} to {@at_most()}" }
@@ -31,9 +36,7 @@ pub fn LossyCounts.count(self, key: K) -> Count { @survivors.get(key) else @forg
 // Counts one appearance.
 pub fn LossyCounts.record(edit self, key: K) {
   claim @sweeps == old @sweeps
-  claim @count(key).seen == (old self).count(key).seen + 1
-  claim @count(key).maybe_missed == (old self).count(key).maybe_missed
-  claim every other: K { other == key or @count(other) == (old self).count(other) }
+  claim every other: K { @count(other).follows((old self).count(other), other == key) }
 
   @survivors.get_or_insert(key, @forgotten()).seen += 1
 }

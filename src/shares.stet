@@ -20,11 +20,13 @@ pub fn baskets_per_miss(error: ErrorShare) -> Int {
   whole.ceil_div(error.units)
 }
 
-// Whether the part is more than this share of the total.
-pub fn exceeds(part: Int, total: Int, share: Share) -> Bool {
-  claim result == (part * whole > total * share.units)
+// The largest count that's no more than this share of the total.
+pub fn part_of(total: Int, share: Share) -> Int {
+  require total >= 0
 
-  i128(part) * whole > i128(total) * share.units
+  claim result * whole <= total * share.units < (result + 1) * whole
+
+  total.mul_div(share.units, whole, :floor) else never
 }
 
 // The largest share that's no more than part / total.

@@ -4,10 +4,9 @@ expect baskets_per_miss(0.000000001) == 1_000_000_000
 expect baskets_per_miss(0.999999999) == 2
 
 // In floats, 0.57 * 100 is just under 57.
-expect not exceeds(57, 100, 0.57)
-expect exceeds(58, 100, 0.57)
-expect exceeds(Int.max_value() / 2 + 1, Int.max_value(), 0.5)
-expect not exceeds(Int.max_value() / 2, Int.max_value(), 0.5)
+expect part_of(100, 0.57) == 57
+expect part_of(100, 0.569999999) == 56
+expect part_of(Int.max_value(), 0.5) == Int.max_value() / 2
 
 expect rounded_down(2, 3) == 0.666666666 and rounded_up(2, 3) == 0.666666667
 expect rounded_down(1, 4) == 0.25 and rounded_up(1, 4) == 0.25

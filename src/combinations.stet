@@ -1,0 +1,81 @@
+// Lossy counts of single items, pairs and triples. Ids don't leave this module.
+
+import ./groups { Group }
+import ./ids { Id, Ids }
+import ./lossy { Count, LossyCounts }
+
+// Two or three different items, in no particular order, and how many baskets had them all.
+pub data Combination<Item: Owned> { items: List<Item>, count: Count }
+
+pub type Combinations<Item: Key + Copy + Owned> {
+  pub readonly ids: Ids<Item>,
+  pub readonly counts: LossyCounts<Group>,
+}
+  // A survivor's items all have ids, and none of them will be dropped before it is.
+  claim every group, count in @counts.survivors {
+    match group {
+      :single(a) => @ids.items.has(a)
+      :pair(a, b) => a < b and outlasts(@counts, a, count) and outlasts(@counts, b, count)
+      :triple(a, b, c) => a < b < c
+        and outlasts(@counts, a, count)
+        and outlasts(@counts, b, count)
+        and outlasts(@counts, c, count)
+    }
+  }
+
+spec fn outlasts(counts: LossyCounts<Group>, id: Id, count: Count) -> Bool {
+  counts.count(:single(id)).at_most() >= count.at_most()
+}
+
+pub fn Combinations.new() -> Combinations<Item> {
+  Combinations { ids: Ids.new(), counts: LossyCounts.new() }
+}
+
+// The items needn't be different, so this gives the count of a pair or a single item too.
+pub fn Combinations.count(self, a: Item, b: Item, c: Item) -> Count {
+  first = @ids.by_item.get(a) else return @counts.forgotten()
+  second = @ids.by_item.get(b) else return @counts.forgotten()
+  third = @ids.by_item.get(c) else return @counts.forgotten()
+  @counts.count(Group.of(first, second, third))
+}
+
+// Counts one appearance of each combination in the basket.
+pub fn Combinations.record(edit self, basket: Set<Item>) {
+  claim @counts.sweeps == old @counts.sweeps
+  claim every a: Item, b: Item, c: Item {
+    has_appeared = basket.has(a) and basket.has(b) and basket.has(c)
+    @count(a, b, c).follows((old self).count(a, b, c), has_appeared)
+  }
+
+  basket_ids = @ids.assign_all(basket)
+  groups.record_groups(edit @counts, basket_ids)
+}
+
+// Drops the combinations and the items that are too rare to matter.
+pub fn Combinations.sweep(edit self) {
+  claim @counts.sweeps == old @counts.sweeps + 1
+  claim every a: Item, b: Item, c: Item {
+    before = (old self).count(a, b, c)
+    @count(a, b, c) == if before.at_most() > @counts.sweeps { before } else { @counts.forgotten() }
+  }
+
+  @counts.sweep()
+  @ids.retain(id => @counts.survivors.has(:single(id)))
+}
+
+// The surviving pairs and triples that may have appeared more than `threshold` times.
+pub fn Combinations.above(self, threshold: Int) -> List<Combination<Item>> {
+  var found = List<Combination<Item>>()
+  for group, count in @counts.survivors {
+    if count.at_most() <= threshold { continue }
+    items: List<Item> = match group {
+      :single(_) => continue
+      :pair(a, b) => [@ids.items[a], @ids.items[b]]
+      :triple(a, b, c) => [@ids.items[a], @ids.items[b], @ids.items[c]]
+    }
+
+    found.push(Combination { items, count })
+  }
+
+  found
+}
