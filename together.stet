@@ -56,26 +56,71 @@ pub type Counter<Item: Key + Copy + Owned> {
   pub readonly max_basket_size: BasketLimit,
   pub readonly baskets: Size,  // How many have been accepted.
   combinations: Combinations<Item>,
+  accepted: ProofOnly<History<Item>>,
+}
+  claim @baskets == @accepted.baskets.size
+  claim @combinations.counts.sweeps == @baskets / shares.baskets_per_miss(@error)
+  // Every true count lies within its bounds, even if it has been dropped.
+  claim every a: Item, b: Item, c: Item {
+    count = @combinations.count(a, b, c)
+    count.seen <= @accepted.true_count(a, b, c) <= count.at_most()
+  }
+
+// The whole stream, which the counter doesn't store, and which its answers are proved against.
+spec data History<Item> { baskets: List<List<Item>> }
+
+// The number of baskets that have all of these items. Repeating one gives a pair's count.
+spec fn History.true_count<Item: Key>(self, a: Item, b: Item, c: Item) -> Int {
+  @baskets.count(basket => basket.has(a) and basket.has(b) and basket.has(c))
 }
 
 // A count's bounds are never further apart than `error` times the number of baskets. Memory grows
 // with 1 / error, and both time and memory grow with the cube of a basket's size.
 pub fn Counter.new(error: ErrorShare, max_basket_size: BasketLimit = 20) -> Counter<Item> {
-  Counter { error, max_basket_size, baskets: 0, combinations: Combinations.new() }
+  claim result.baskets == 0 and result.error == error and result.max_basket_size == max_basket_size
+
+  Counter {
+    error,
+    max_basket_size,
+    baskets: 0,
+    combinations: Combinations.new(),
+    accepted: proof_only(History { baskets: [] }),
+  }
 }
 
 // Counts each combination in the basket once, whatever the order of its items and their repeats.
 // A basket that's refused changes nothing.
 pub fn Counter.add(edit self, basket: [Item]) fails Oversized {
+  claim fails == (count_different(basket) > @max_basket_size)
+  claim if fails { identical(self, old self) }
+  claim if succeeds { @accepted.baskets == old @accepted.baskets + [basket] }
+  claim @error == old @error and @max_basket_size == old @max_basket_size
+
   @combinations.record(different_items(basket, @max_basket_size))
   @baskets += 1
+  @accepted = proof_only(History { baskets: @accepted.baskets + [basket] })
   if @baskets % shares.baskets_per_miss(@error) == 0 { @combinations.sweep() }
+}
+
+spec fn count_different<Item: Exact + Equal>(items: [Item]) -> Int {
+  last = items.last() else return 0
+  earlier = items[..items.size - 1]
+  count_different(earlier) + if earlier.has(last) { 0 } else { 1 }
 }
 
 // It stops at the first item too many, so that a huge basket takes no more memory than a full one.
 fn different_items<Item: Key + Copy>(basket: [Item], limit: BasketLimit) -> Set<Item> {
+  claim fails == (count_different(basket) > limit)
+  claim if succeeds {
+    every item: Item { result.has(item) == basket.has(item) }
+  }
+
+  prove every n in 0..=basket.size { count_different(basket[..n]) <= count_different(basket) }
   var items = Set<Item>()
-  for item in basket {
+  for at, item in basket {
+    invariant items.size == count_different(basket[..at]) and items.size <= limit
+    invariant every other: Item { items.has(other) == basket[..at].has(other) }
+
     items.add(item)
     if items.size > limit { fail Oversized { max_basket_size: limit } }
   }
@@ -84,13 +129,24 @@ fn different_items<Item: Key + Copy>(basket: [Item], limit: BasketLimit) -> Set<
 }
 
 // Bounds on the number of baskets that had the item.
-pub fn Counter.item_count(self, item: Item) -> Count { @triple_count(item, item, item) }
+pub fn Counter.item_count(self, item: Item) -> Count {
+  claim result.seen <= @accepted.true_count(item, item, item) <= result.at_most()
+
+  @triple_count(item, item, item)
+}
 
 // Bounds on the number of baskets that had both items.
-pub fn Counter.pair_count(self, a: Item, b: Item) -> Count { @triple_count(a, b, b) }
+pub fn Counter.pair_count(self, a: Item, b: Item) -> Count {
+  claim result.seen <= @accepted.true_count(a, b, b) <= result.at_most()
+
+  @triple_count(a, b, b)
+}
 
 // Bounds on the number of baskets that had all three items, which needn't be different.
 pub fn Counter.triple_count(self, a: Item, b: Item, c: Item) -> Count {
+  claim result.seen <= @accepted.true_count(a, b, c) <= result.at_most()
+  claim result.maybe_missed * shares.whole <= @error.units * @baskets
+
   @combinations.count(a, b, c)
 }
 

@@ -20,7 +20,7 @@ test "an oversized basket changes nothing, even when a sweep is due" {
   counter.add([1, 2, 3])
   before = counter
   expect counter.add([1, 2, 3, 4]) fails Oversized { max_basket_size: 3 }
-  expect counter == before
+  expect counter.baskets == before.baskets and counter.combinations == before.combinations
 }
 
 test "repeats don't make a basket oversized" {
