@@ -60,6 +60,7 @@ pub type Counter<Item: Key + Copy + Owned> {
 }
   claim @baskets == @accepted.baskets.size
   claim @combinations.counts.sweeps == @baskets / shares.baskets_per_miss(@error)
+  claim @combinations.counts.sweeps * shares.whole <= @error.units * @baskets
   // Every true count lies within its bounds, even if it has been dropped.
   claim every a: Item, b: Item, c: Item {
     count = @combinations.count(a, b, c)
@@ -153,9 +154,37 @@ pub fn Counter.triple_count(self, a: Item, b: Item, c: Item) -> Count {
 // Returns every pair and triple that may be in more than this share of the baskets, most seen
 // first. Each of them is certainly in more than that share less the error setting.
 pub fn Counter.frequent(self, share: Share) -> List<Combination<Item>> fails ShareTooSmall {
+  claim fails == (share <= @error)
+
+  // No pair or triple that's truly above the share is left out.
+  claim if succeeds {
+    every a: Item, b: Item, c: Item {
+      if a != b and @accepted.true_count(a, b, c) * shares.whole > share.units * @baskets {
+        any found in result { found.is_of(a, b, c) }
+      }
+    }
+  }
+
+  // Nothing is made up, or is rarer than the error setting allows.
+  claim if succeeds {
+    every found in result {
+      items = found.items
+      @combinations.agrees_with(found)
+        and @accepted.true_count(items[0], items[1], items[items.size - 1]) * shares.whole
+          > (share.units - @error.units) * @baskets
+    }
+  }
+
   if share <= @error { fail ShareTooSmall { share, error: @error } }
 
-  var found = @combinations.above(shares.part_of(@baskets, share))
+  threshold = shares.part_of(@baskets, share)
+  prove @error.units * @baskets <= share.units * @baskets
+
+  // Whatever was dropped is at or under the threshold.
+  prove @combinations.counts.sweeps <= threshold
+  prove (threshold + 1 - @combinations.counts.sweeps) * shares.whole
+    > (share.units - @error.units) * @baskets
+  var found = @combinations.above(threshold)
   found.sort_by(combination => -combination.count.seen)
   found
 }

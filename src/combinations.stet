@@ -7,6 +7,14 @@ import ./lossy { Count, LossyCounts }
 // Two or three different items, in no particular order, and how many baskets had them all.
 pub data Combination<Item: Owned> { items: List<Item>, count: Count }
 
+// Whether it has these items and no others. They may repeat.
+pub spec fn Combination.is_of<Item: Key + Owned>(self, a: Item, b: Item, c: Item) -> Bool {
+  @items.has(a)
+    and @items.has(b)
+    and @items.has(c)
+    and every item in @items { item == a or item == b or item == c }
+}
+
 pub type Combinations<Item: Key + Copy + Owned> {
   pub readonly ids: Ids<Item>,
   pub readonly counts: LossyCounts<Group>,
@@ -63,19 +71,34 @@ pub fn Combinations.sweep(edit self) {
   @ids.retain(id => @counts.survivors.has(:single(id)))
 }
 
+// Whether the combination has two or three different items, and the count that's kept for them.
+pub spec fn Combinations.agrees_with(self, combination: Combination<Item>) -> Bool {
+  match combination.items {
+    [a, b] => a != b and combination.count == @count(a, b, b)
+    [a, b, c] => a != b and a != c and b != c and combination.count == @count(a, b, c)
+    else => false
+  }
+}
+
 // The surviving pairs and triples that may have appeared more than `threshold` times.
 pub fn Combinations.above(self, threshold: Int) -> List<Combination<Item>> {
-  var found = List<Combination<Item>>()
-  for group, count in @counts.survivors {
-    if count.at_most() <= threshold { continue }
-    items: List<Item> = match group {
-      :single(_) => continue
-      :pair(a, b) => [@ids.items[a], @ids.items[b]]
-      :triple(a, b, c) => [@ids.items[a], @ids.items[b], @ids.items[c]]
+  claim every found in result { @agrees_with(found) and found.count.at_most() > threshold }
+  claim every a: Item, b: Item, c: Item {
+    if a != b and @count(a, b, c).at_most() > threshold >= @counts.sweeps {
+      any found in result { found.is_of(a, b, c) }
     }
-
-    found.push(Combination { items, count })
   }
 
-  found
+  @counts.survivors.filter_map((group, count) => {
+    if group is :single(_) or count.at_most() <= threshold { return none }
+    Combination { items: @items_of(group), count }
+  })
+}
+
+fn Combinations.items_of(self, group: Group) -> List<Item> {
+  match group {
+    :single(a) => [@ids.items[a]]
+    :pair(a, b) => [@ids.items[a], @ids.items[b]]
+    :triple(a, b, c) => [@ids.items[a], @ids.items[b], @ids.items[c]]
+  }
 }
