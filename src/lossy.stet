@@ -24,7 +24,9 @@ pub type LossyCounts<K: Key + Plain> {
   // A key that isn't a survivor has appeared at most once for each sweep.
   pub readonly sweeps: Int,
 } where sweeps >= 0
-  claim every _, count in @survivors { count.maybe_missed <= @sweeps < count.at_most() }
+  claim every _, count in @survivors {
+    count.seen > 0 and count.maybe_missed <= @sweeps < count.at_most()
+  }
 
 pub fn LossyCounts.new() -> LossyCounts<K> { LossyCounts { survivors: Map(), sweeps: 0 } }
 
