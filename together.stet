@@ -3,7 +3,10 @@
 
 pub module
 
+part suggestions
+
 import ./src/combinations { Combinations }
+import ./src/history { History }
 import ./src/lossy
 import ./src/shares
 
@@ -36,20 +39,6 @@ pub ShareTooSmall is Shown {
   }
 }
 
-// Bounds on the share of one item's baskets that also had another. Association rules call that
-// share the confidence.
-pub data Reliability { at_least: Share, at_most: Share }
-
-// An item that accompanies a given one. `count` is of the baskets that had both.
-pub data Companion<Item: Owned> { item: Item, count: Count, reliability: Reliability }
-
-pub data Suggestions<Item: Owned> {
-  companions: List<Companion<Item>>,
-  // No other item is more reliable than this. It's the share that was asked for, unless the given
-  // item is so rare that a more reliable companion may have been dropped.
-  others_at_most: Share,
-}
-
 // An item can be of any type that a Map could keep as its key.
 pub type Counter<Item: Key + Copy + Owned> {
   pub readonly error: ErrorShare,
@@ -71,34 +60,6 @@ pub type Counter<Item: Key + Copy + Owned> {
     @combinations.count(a, b, b).at_most() - @accepted.true_count(a, b, b)
       >= @combinations.count(a, a, a).at_most() - @accepted.true_count(a, a, a)
   }
-
-// The whole stream, which the counter doesn't store, and which its answers are proved against.
-spec data History<Item> { baskets: List<List<Item>> }
-
-// The number of baskets that have all of these items. Repeating one gives a pair's count.
-spec fn History.true_count<Item: Key>(self, a: Item, b: Item, c: Item) -> Int {
-  @baskets.count(basket => basket.has(a) and basket.has(b) and basket.has(c))
-}
-
-// Whether `other` is in at least this share of the baskets that have `given`.
-spec fn History.accompanies_at_least<Item: Key>(
-  self,
-  given: Item,
-  other: Item,
-  share: Share,
-) -> Bool {
-  @true_count(given, other, other) * shares.whole >= share.units * @true_count(given, given, given)
-}
-
-// Whether `other` is in at most this share of the baskets that have `given`.
-spec fn History.accompanies_at_most<Item: Key>(
-  self,
-  given: Item,
-  other: Item,
-  share: Share,
-) -> Bool {
-  @true_count(given, other, other) * shares.whole <= share.units * @true_count(given, given, given)
-}
 
 // A count's bounds are never further apart than `error` times the number of baskets. Memory grows
 // with 1 / error, and both time and memory grow with the cube of a basket's size.
@@ -218,113 +179,6 @@ pub fn Counter.frequent(self, share: Share) -> List<Combination<Item>> fails Sha
 
   found.sort_by(combination => -combination.count.seen)
   found
-}
-
-// Suggests the items that may be in more than this share of the baskets that had the given one,
-// unless their pair with it has been dropped. The highest `reliability.at_least` comes first.
-pub fn Counter.suggest(self, given: Item, share: Share = 0.5) -> Suggestions<Item> {
-  claim every found in result.companions { @is_true_companion(given, found) }
-
-  // Nothing more reliable than `others_at_most` is left out.
-  claim every other: Item {
-    other == given
-      or (any found in result.companions { found.item == other })
-      or @accepted.accompanies_at_most(given, other, result.others_at_most)
-  }
-
-  claim if @is_beyond_error(given, share) { result.others_at_most == share }
-
-  var companions = @companions(given, share)
-  companions.sort_by(companion => -companion.count.seen)
-  Suggestions { companions, others_at_most: @others_at_most(given, share) }
-}
-
-// Whether the companion is another item, whose true reliability is within its range.
-spec fn Counter.is_true_companion(self, given: Item, companion: Companion<Item>) -> Bool {
-  opaque
-  companion.item != given
-    and companion.count == @combinations.count(given, companion.item, companion.item)
-    and @accepted.accompanies_at_least(given, companion.item, companion.reliability.at_least)
-    and @accepted.accompanies_at_most(given, companion.item, companion.reliability.at_most)
-}
-
-// Whether this share of the item's baskets is at least the error setting's share of all baskets.
-spec fn Counter.is_beyond_error(self, given: Item, share: Share) -> Bool {
-  share.units * @accepted.true_count(given, given, given) >= @error.units * @baskets
-}
-
-// Whether `suggest` may leave out this item: it's the given one, was dropped, or is too unreliable.
-spec fn Counter.may_omit(self, given: Item, other: Item, share: Share) -> Bool {
-  opaque
-  other == given
-    or @combinations.count(given, other, other).seen == 0
-    or @accepted.accompanies_at_most(given, other, share)
-}
-
-fn Counter.companions(self, given: Item, share: Share) -> List<Companion<Item>> {
-  claim every found in result { @is_true_companion(given, found) }
-  claim every other: Item {
-    @may_omit(given, other, share) or any found in result { found.item == other }
-  }
-
-  var companions = List<Companion<Item>>()
-  for item, _ in @combinations.ids.by_item {
-    invariant every found in companions { @is_true_companion(given, found) }
-    invariant every other: Item {
-      _rest.has(other)
-        or @may_omit(given, other, share)
-        or any found in companions { found.item == other }
-    }
-
-    if @companion(given, item, share) is some(companion) { companions.push(companion) }
-  }
-
-  companions
-}
-
-fn Counter.companion(self, given: Item, item: Item, share: Share) -> Companion<Item>? {
-  claim if result is some(found) { found.item == item and @is_true_companion(given, found) }
-  claim if result is none { @may_omit(given, item, share) }
-
-  count = @pair_count(given, item)
-  if item == given or count.seen == 0 { return none }
-  reliability = Reliability.of(count, @item_count(given).at_most())
-  if reliability.at_most <= share { return none }
-  Companion { item, count, reliability }
-}
-
-fn Counter.others_at_most(self, given: Item, share: Share) -> Share {
-  claim every other: Item {
-    if other != given and @may_omit(given, other, share) {
-      @accepted.accompanies_at_most(given, other, result)
-    }
-  }
-
-  claim if @is_beyond_error(given, share) { result == share }
-
-  given_at_most = @item_count(given).at_most()
-  if given_at_most == 0 { return share }
-  prove share.units * @accepted.true_count(given, given, given) <= share.units * given_at_most
-  max(share, Reliability.of(@combinations.counts.forgotten(), given_at_most).at_most)
-}
-
-// Both ends divide by the item's upper bound. That's right for the upper end too, because whatever
-// the item's bound overstates, the pair's bound overstates as well.
-fn Reliability.of(pair: Count, given_at_most: Int) -> Reliability {
-  claim every share: Share {
-    (result.at_most <= share) == (pair.at_most() * shares.whole <= share.units * given_at_most)
-  }
-
-  claim every both: Size, given: Size {
-    if pair.seen <= both and 0 <= given_at_most - given <= pair.at_most() - both {
-      result.at_least.units * given <= both * shares.whole <= result.at_most.units * given
-    }
-  }
-
-  Reliability {
-    at_least: shares.rounded_down(pair.seen, given_at_most),
-    at_most: shares.rounded_up(pair.at_most(), given_at_most),
-  }
 }
 
 // The number of items, pairs and triples that are held in memory.

@@ -1,0 +1,30 @@
+// The whole stream, which a counter doesn't store, and which its answers are proved against.
+
+import ./shares { Share }
+
+pub spec data History<Item> { baskets: List<List<Item>> }
+
+// The number of baskets that have all of these items. Repeating one gives a pair's count.
+pub spec fn History.true_count<Item: Key>(self, a: Item, b: Item, c: Item) -> Int {
+  @baskets.count(basket => basket.has(a) and basket.has(b) and basket.has(c))
+}
+
+// Whether `other` is in at least this share of the baskets that have `given`.
+pub spec fn History.accompanies_at_least<Item: Key>(
+  self,
+  given: Item,
+  other: Item,
+  share: Share,
+) -> Bool {
+  @true_count(given, other, other) * shares.whole >= share.units * @true_count(given, given, given)
+}
+
+// Whether `other` is in at most this share of the baskets that have `given`.
+pub spec fn History.accompanies_at_most<Item: Key>(
+  self,
+  given: Item,
+  other: Item,
+  share: Share,
+) -> Bool {
+  @true_count(given, other, other) * shares.whole <= share.units * @true_count(given, given, given)
+}

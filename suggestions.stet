@@ -1,0 +1,124 @@
+// What usually accompanies an item, and how reliably.
+
+part of together
+
+// Bounds on the share of one item's baskets that also had another. Association rules call that
+// share the confidence.
+pub data Reliability { at_least: Share, at_most: Share }
+
+// An item that accompanies a given one. `count` is of the baskets that had both.
+pub data Companion<Item: Owned> { item: Item, count: Count, reliability: Reliability }
+
+pub data Suggestions<Item: Owned> {
+  companions: List<Companion<Item>>,
+  // No other item is more reliable than this. It's the share that was asked for, unless the given
+  // item is so rare that a more reliable companion may have been dropped.
+  others_at_most: Share,
+}
+
+// Suggests the items that may be in more than this share of the baskets that had the given one,
+// unless their pair with it has been dropped. The highest `reliability.at_least` comes first.
+pub fn Counter.suggest(self, given: Item, share: Share = 0.5) -> Suggestions<Item> {
+  claim every found in result.companions { @is_true_companion(given, found) }
+
+  // Nothing more reliable than `others_at_most` is left out.
+  claim every other: Item {
+    other == given
+      or (any found in result.companions { found.item == other })
+      or @accepted.accompanies_at_most(given, other, result.others_at_most)
+  }
+
+  claim if @is_beyond_error(given, share) { result.others_at_most == share }
+
+  var companions = @companions(given, share)
+  companions.sort_by(companion => -companion.count.seen)
+  Suggestions { companions, others_at_most: @others_at_most(given, share) }
+}
+
+// Whether the companion is another item, whose true reliability is within its range.
+spec fn Counter.is_true_companion(self, given: Item, companion: Companion<Item>) -> Bool {
+  opaque
+  companion.item != given
+    and companion.count == @combinations.count(given, companion.item, companion.item)
+    and @accepted.accompanies_at_least(given, companion.item, companion.reliability.at_least)
+    and @accepted.accompanies_at_most(given, companion.item, companion.reliability.at_most)
+}
+
+// Whether this share of the item's baskets is at least the error setting's share of all baskets.
+spec fn Counter.is_beyond_error(self, given: Item, share: Share) -> Bool {
+  share.units * @accepted.true_count(given, given, given) >= @error.units * @baskets
+}
+
+// Whether `suggest` may leave out this item: it's the given one, was dropped, or is too unreliable.
+spec fn Counter.may_omit(self, given: Item, other: Item, share: Share) -> Bool {
+  opaque
+  other == given
+    or @combinations.count(given, other, other).seen == 0
+    or @accepted.accompanies_at_most(given, other, share)
+}
+
+fn Counter.companions(self, given: Item, share: Share) -> List<Companion<Item>> {
+  claim every found in result { @is_true_companion(given, found) }
+  claim every other: Item {
+    @may_omit(given, other, share) or any found in result { found.item == other }
+  }
+
+  var companions = List<Companion<Item>>()
+  for item, _ in @combinations.ids.by_item {
+    invariant every found in companions { @is_true_companion(given, found) }
+    invariant every other: Item {
+      _rest.has(other)
+        or @may_omit(given, other, share)
+        or any found in companions { found.item == other }
+    }
+
+    if @companion(given, item, share) is some(companion) { companions.push(companion) }
+  }
+
+  companions
+}
+
+fn Counter.companion(self, given: Item, item: Item, share: Share) -> Companion<Item>? {
+  claim if result is some(found) { found.item == item and @is_true_companion(given, found) }
+  claim if result is none { @may_omit(given, item, share) }
+
+  count = @pair_count(given, item)
+  if item == given or count.seen == 0 { return none }
+  reliability = Reliability.of(count, @item_count(given).at_most())
+  if reliability.at_most <= share { return none }
+  Companion { item, count, reliability }
+}
+
+fn Counter.others_at_most(self, given: Item, share: Share) -> Share {
+  claim every other: Item {
+    if other != given and @may_omit(given, other, share) {
+      @accepted.accompanies_at_most(given, other, result)
+    }
+  }
+
+  claim if @is_beyond_error(given, share) { result == share }
+
+  given_at_most = @item_count(given).at_most()
+  if given_at_most == 0 { return share }
+  prove share.units * @accepted.true_count(given, given, given) <= share.units * given_at_most
+  max(share, Reliability.of(@combinations.counts.forgotten(), given_at_most).at_most)
+}
+
+// Both ends divide by the item's upper bound. That's right for the upper end too, because whatever
+// the item's bound overstates, the pair's bound overstates as well.
+fn Reliability.of(pair: Count, given_at_most: Int) -> Reliability {
+  claim every share: Share {
+    (result.at_most <= share) == (pair.at_most() * shares.whole <= share.units * given_at_most)
+  }
+
+  claim every both: Size, given: Size {
+    if pair.seen <= both and 0 <= given_at_most - given <= pair.at_most() - both {
+      result.at_least.units * given <= both * shares.whole <= result.at_most.units * given
+    }
+  }
+
+  Reliability {
+    at_least: shares.rounded_down(pair.seen, given_at_most),
+    at_most: shares.rounded_up(pair.at_most(), given_at_most),
+  }
+}
