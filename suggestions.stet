@@ -100,13 +100,26 @@ fn Counter.others_at_most(self, given: Item, share: Share) -> Share {
 
   given_at_most = @item_count(given).at_most()
   if given_at_most == 0 { return share }
-  prove share.units * @accepted.true_count(given, given, given) <= share.units * given_at_most
-  max(share, Reliability.of(@combinations.counts.forgotten(), given_at_most).at_most)
+  dropped = Reliability.of(@combinations.counts.forgotten(), given_at_most)
+
+  // The range of a forgotten count holds for every pair that was dropped.
+  proof {
+    prove share.units * @accepted.true_count(given, given, given) <= share.units * given_at_most
+    prove every other: Item {
+      if @combinations.count(given, other, other).seen == 0 {
+        @accepted.accompanies_at_most(given, other, dropped.at_most)
+      }
+    }
+  }
+
+  max(share, dropped.at_most)
 }
 
 // Both ends divide by the item's upper bound. That's right for the upper end too, because whatever
 // the item's bound overstates, the pair's bound overstates as well.
 fn Reliability.of(pair: Count, given_at_most: Int) -> Reliability {
+  require pair.at_most() <= given_at_most, given_at_most > 0
+
   claim every share: Share {
     (result.at_most <= share) == (pair.at_most() * shares.whole <= share.units * given_at_most)
   }

@@ -5,16 +5,26 @@ pub module
 
 part suggestions
 
+must only panic explicitly
+
 import ./src/combinations { Combinations }
 import ./src/history { History }
 import ./src/lossy
 import ./src/shares
 
+// Two or three `items`, and the `count` of the baskets that had them all.
+pub type Combination<Item: Owned> = combinations.Combination<Item>
+
+// The true count is from `seen` to `at_most()`, which is `seen` plus `maybe_missed`.
+pub type Count = lossy.Count
+
+// An exact decimal with nine places.
 pub type Fraction = shares.Fraction
 
-pub type Combination<Item: Owned> = combinations.Combination<Item>
-pub type Count = lossy.Count
+// A Fraction from 0 to 1, so 0.05 is 5%.
 pub type Share = shares.Share
+
+// A Fraction between 0 and 1, which can't be either of them.
 pub type ErrorShare = shares.ErrorShare
 
 // A smaller limit would refuse every basket that has a pair.
@@ -118,6 +128,7 @@ fn different_items<Item: Key + Copy>(basket: [Item], limit: BasketLimit) -> Set<
 // Bounds on the number of baskets that had the item.
 pub fn Counter.item_count(self, item: Item) -> Count {
   claim result.seen <= @accepted.true_count(item, item, item) <= result.at_most()
+  claim result.maybe_missed * shares.whole <= @error.units * @baskets
 
   @triple_count(item, item, item)
 }
@@ -125,6 +136,7 @@ pub fn Counter.item_count(self, item: Item) -> Count {
 // Bounds on the number of baskets that had both items.
 pub fn Counter.pair_count(self, a: Item, b: Item) -> Count {
   claim result.seen <= @accepted.true_count(a, b, b) <= result.at_most()
+  claim result.maybe_missed * shares.whole <= @error.units * @baskets
 
   @triple_count(a, b, b)
 }

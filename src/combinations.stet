@@ -1,4 +1,4 @@
-// Lossy counts of single items, pairs and triples. Ids don't leave this module.
+// Lossy counts of single items, pairs and triples.
 
 import ./groups { Group }
 import ./ids { Id, Ids }
@@ -41,10 +41,13 @@ pub fn Combinations.new() -> Combinations<Item> {
 
 // The items needn't be different, so this gives the count of a pair or a single item too.
 pub fn Combinations.count(self, a: Item, b: Item, c: Item) -> Count {
-  first = @ids.by_item.get(a) else return @counts.forgotten()
-  second = @ids.by_item.get(b) else return @counts.forgotten()
-  third = @ids.by_item.get(c) else return @counts.forgotten()
-  @counts.count(Group.of(first, second, third))
+  group = @group_of(a, b, c) else return @counts.forgotten()
+  @counts.count(group)
+}
+
+// Returns none if one of the items has been dropped, or was never seen.
+fn Combinations.group_of(self, a: Item, b: Item, c: Item) -> Group? {
+  Group.of(try @ids.by_item.get(a), try @ids.by_item.get(b), try @ids.by_item.get(c))
 }
 
 // Counts one appearance of each combination in the basket.
@@ -56,6 +59,15 @@ pub fn Combinations.record(edit self, basket: Set<Item>) {
   }
 
   basket_ids = @ids.assign_all(basket)
+
+  // A group with a new id starts out forgotten, and a group is in the basket if its items are.
+  prove every a: Item, b: Item, c: Item {
+    if @group_of(a, b, c) is some(group) {
+      @counts.count(group) == (old self).count(a, b, c)
+        and group.is_in(basket_ids) == (basket.has(a) and basket.has(b) and basket.has(c))
+    }
+  }
+
   groups.record_groups(edit @counts, basket_ids)
 }
 
@@ -89,13 +101,30 @@ pub fn Combinations.above(self, threshold: Int) -> List<Combination<Item>> {
     }
   }
 
-  @counts.survivors.filter_map((group, count) => {
-    if group is :single(_) or count.at_most() <= threshold { return none }
-    Combination { items: @items_of(group), count }
-  })
+  var combinations = List<Combination<Item>>()
+  for group, count in @counts.survivors {
+    invariant every found in combinations {
+      @agrees_with(found) and found.count.at_most() > threshold
+    }
+
+    invariant every a: Item, b: Item, c: Item {
+      if a != b
+          and @count(a, b, c).at_most() > threshold >= @counts.sweeps
+          and @group_of(a, b, c) is some(theirs) {
+        _rest.has(theirs) or any found in combinations { found.is_of(a, b, c) }
+      }
+    }
+
+    if group is :single(_) or count.at_most() <= threshold { continue }
+    combinations.push(Combination { items: @items_of(group), count })
+  }
+
+  combinations
 }
 
 fn Combinations.items_of(self, group: Group) -> List<Item> {
+  proved require @counts.survivors.has(group)
+
   match group {
     :single(a) => [@ids.items[a]]
     :pair(a, b) => [@ids.items[a], @ids.items[b]]

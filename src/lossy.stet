@@ -22,8 +22,8 @@ pub Count is Shown {
 pub type LossyCounts<K: Key + Plain> {
   pub readonly survivors: Map<K, Count>,
   // A key that isn't a survivor has appeared at most once for each sweep.
-  pub readonly sweeps: Int,
-} where sweeps >= 0
+  pub readonly sweeps: Size,
+}
   claim every _, count in @survivors {
     count.seen > 0 and count.maybe_missed <= @sweeps < count.at_most()
   }
@@ -40,7 +40,9 @@ pub fn LossyCounts.record(edit self, key: K) {
   claim @sweeps == old @sweeps
   claim every other: K { @count(other).follows((old self).count(other), other == key) }
 
-  @survivors.get_or_insert(key, @forgotten()).seen += 1
+  edit count = @survivors.get_or_insert(key, @forgotten())
+  if count.at_most() == Int.max_value() { panic("no key appears 2^63 times") }
+  count.seen += 1
 }
 
 // Drops the keys that can't have appeared more than once for each sweep, counting this one.
@@ -51,7 +53,6 @@ pub fn LossyCounts.sweep(edit self) {
     @count(key) == if before.at_most() > @sweeps { before } else { @forgotten() }
   }
 
-  sweeps = @sweeps + 1
-  @survivors.retain((_, count) => count.at_most() > sweeps)
-  @sweeps = sweeps
+  @sweeps += 1
+  @survivors.retain((_, count) => count.at_most() > @sweeps)
 }
