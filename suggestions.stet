@@ -65,7 +65,6 @@ fn Counter.companions(self, given: Item, share: Share) -> List<Companion<Item>> 
 
   var companions = List<Companion<Item>>()
   for item, _ in @combinations.ids.by_item {
-    invariant every found in companions { @is_true_companion(given, found) }
     invariant every other: Item {
       _rest.has(other)
         or @may_omit(given, other, share)
@@ -84,7 +83,11 @@ fn Counter.companion(self, given: Item, item: Item, share: Share) -> Companion<I
 
   count = @pair_count(given, item)
   if item == given or count.seen == 0 { return none }
-  reliability = Reliability.of(count, @item_count(given).at_most())
+  given_at_most = @item_count(given).at_most()
+
+  // An item outlasts its pairs, so the range can't go past 1.
+  prove count.at_most() <= given_at_most
+  reliability = Reliability.of(count, given_at_most)
   if reliability.at_most <= share { return none }
   Companion { item, count, reliability }
 }

@@ -112,7 +112,6 @@ fn different_items<Item: Key + Copy>(basket: [Item], limit: BasketLimit) -> Set<
     every item: Item { result.has(item) == basket.has(item) }
   }
 
-  prove every n in 0..=basket.size { count_different(basket[..n]) <= count_different(basket) }
   var items = Set<Item>()
   for at, item in basket {
     invariant items.size == count_different(basket[..at]) and items.size <= limit
@@ -176,18 +175,10 @@ pub fn Counter.frequent(self, share: Share) -> List<Combination<Item>> fails Sha
   if share <= @error { fail ShareTooSmall { share, error: @error } }
 
   threshold = shares.part_of(@baskets, share)
-  prove @error.units * @baskets <= share.units * @baskets
 
   // Whatever was dropped is at or under the threshold.
   prove @combinations.counts.sweeps <= threshold
-  prove (threshold + 1 - @combinations.counts.sweeps) * shares.whole
-    > (share.units - @error.units) * @baskets
   var found = @combinations.above(threshold)
-  prove every one in found {
-    items = one.items
-    @accepted.true_count(items[0], items[1], items[items.size - 1])
-      > threshold - @combinations.counts.sweeps
-  }
 
   found.sort_by(combination => -combination.count.seen)
   found

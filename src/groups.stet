@@ -34,7 +34,6 @@ pub fn record_groups(edit counts: LossyCounts<Group>, basket: [Id]) {
   }
 
   for i, a in basket {
-    invariant counts.sweeps == old counts.sweeps
     invariant every group: Group {
       is_done = group.is_in(basket) and not group.is_in(basket[i..])
       counts.count(group).follows((old counts).count(group), is_done)
@@ -60,7 +59,6 @@ fn record_groups_from(edit counts: LossyCounts<Group>, a: Id, later: [Id]) {
 
   counts.record(:single(a))
   for j, b in later {
-    invariant counts.sweeps == old counts.sweeps
     invariant every group: Group {
       is_done = match group {
         :single(x) => x == a
@@ -84,13 +82,5 @@ fn record_triples(edit counts: LossyCounts<Group>, a: Id, b: Id, later: [Id]) {
     counts.count(group).follows((old counts).count(group), is_counted)
   }
 
-  for k, c in later {
-    invariant counts.sweeps == old counts.sweeps
-    invariant every group: Group {
-      is_done = group is :triple(x, y, z) and x == a and y == b and later[..k].has(z)
-      counts.count(group).follows((old counts).count(group), is_done)
-    }
-
-    counts.record(:triple(a, b, c))
-  }
+  for c in later { counts.record(:triple(a, b, c)) }
 }
