@@ -86,7 +86,7 @@ fn Counter.companion(self, given: Item, item: Item, share: Share) -> Companion<I
   given_at_most = @item_count(given).at_most()
 
   // An item outlasts its pairs, so the range can't go past 1.
-  prove count.at_most() <= given_at_most
+  proof combinations.items_outlast_pairs(@combinations)
   reliability = Reliability.of(count, given_at_most)
   if reliability.at_most <= share { return none }
   Companion { item, count, reliability }

@@ -96,6 +96,28 @@ pub fn Counter.add(edit self, basket: [Item]) fails Oversized {
   @combinations.record(different_items(basket, @max_basket_size))
   @baskets += 1
   @accepted = proof_only(History { baskets: @accepted.baskets + [basket] })
+
+  // A true count grows just as its bounds did, and a sweep can then only widen them.
+  proof {
+    prove every a: Item, b: Item, c: Item {
+      has_appeared = basket.has(a) and basket.has(b) and basket.has(c)
+      @accepted.true_count(a, b, c)
+          == (old @accepted).true_count(a, b, c) + (if has_appeared { 1 } else { 0 })
+        and @combinations.count(a, b, c).follows((old @combinations).count(a, b, c), has_appeared)
+    }
+
+    prove every a: Item, b: Item, c: Item {
+      count = @combinations.count(a, b, c)
+      count.seen <= @accepted.true_count(a, b, c) <= count.at_most()
+    }
+
+    combinations.items_outlast_pairs(@combinations)
+    prove every a: Item, b: Item {
+      @combinations.count(a, b, b).at_most() - @accepted.true_count(a, b, b)
+        >= @combinations.count(a, a, a).at_most() - @accepted.true_count(a, a, a)
+    }
+  }
+
   if @baskets % shares.baskets_per_miss(@error) == 0 { @combinations.sweep() }
 }
 

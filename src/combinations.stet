@@ -19,21 +19,11 @@ pub type Combinations<Item: Key + Copy + Owned> {
   pub readonly ids: Ids<Item>,
   pub readonly counts: LossyCounts<Group>,
 }
-  // A survivor's items all have ids, and none of them will be dropped before it is.
-  claim every group, count in @counts.survivors {
-    match group {
-      :single(a) => @ids.items.has(a)
-      :pair(a, b) => a < b and outlasts(@counts, a, count) and outlasts(@counts, b, count)
-      :triple(a, b, c) => a < b < c
-        and outlasts(@counts, a, count)
-        and outlasts(@counts, b, count)
-        and outlasts(@counts, c, count)
-    }
+  // So that a survivor's items all have ids, none of them is dropped before it is.
+  claim groups.items_outlast_groups(@counts)
+  claim every id: Id {
+    if @counts.survivors.has(:single(id)) { @ids.items.has(id) }
   }
-
-spec fn outlasts(counts: LossyCounts<Group>, id: Id, count: Count) -> Bool {
-  counts.count(:single(id)).at_most() >= count.at_most()
-}
 
 pub fn Combinations.new() -> Combinations<Item> {
   Combinations { ids: Ids.new(), counts: LossyCounts.new() }
@@ -48,6 +38,13 @@ pub fn Combinations.count(self, a: Item, b: Item, c: Item) -> Count {
 // Returns none if one of the items has been dropped, or was never seen.
 fn Combinations.group_of(self, a: Item, b: Item, c: Item) -> Group? {
   Group.of(try @ids.by_item.get(a), try @ids.by_item.get(b), try @ids.by_item.get(c))
+}
+
+// An item's upper bound is at least that of any pair that it's in.
+pub proof fn items_outlast_pairs<Item: Key + Copy + Owned>(kept: Combinations<Item>) {
+  claim every a: Item, b: Item {
+    kept.counts.sweeps <= kept.count(a, b, b).at_most() <= kept.count(a, a, a).at_most()
+  }
 }
 
 // Counts one appearance of each combination in the basket.
@@ -80,7 +77,31 @@ pub fn Combinations.sweep(edit self) {
   }
 
   @counts.sweep()
+  @drop_unused_ids()
+}
+
+fn Combinations.drop_unused_ids(edit self) {
+  claim identical(@counts, old @counts)
+  claim every a: Item, b: Item, c: Item { @count(a, b, c) == (old self).count(a, b, c) } by {
+    items_survive(old self, a, b, c)
+  }
+
   @ids.retain(id => @counts.survivors.has(:single(id)))
+}
+
+// A surviving combination's items have all survived too.
+proof fn items_survive<Item: Key + Copy + Owned>(
+  kept: Combinations<Item>,
+  a: Item,
+  b: Item,
+  c: Item,
+) {
+  spec survivors = kept.counts.survivors
+  claim if kept.group_of(a, b, c) is some(group) and survivors.has(group) {
+    survivors.has(:single(kept.ids.by_item[a]))
+      and survivors.has(:single(kept.ids.by_item[b]))
+      and survivors.has(:single(kept.ids.by_item[c]))
+  }
 }
 
 // Whether the combination has two or three different items, and the count that's kept for them.

@@ -1,7 +1,7 @@
 // The groups of one, two and three items that a basket holds.
 
 import ./ids { Id, is_rising }
-import ./lossy { LossyCounts }
+import ./lossy { Count, LossyCounts }
 
 // A group's ids are in rising order. Single items are counted too, since a pair's strength is
 // measured against them.
@@ -9,11 +9,21 @@ pub type Group = single(Id) | pair(Id, Id) | triple(Id, Id, Id)
 
 // The group of these ids, which may be in any order, and may repeat.
 pub fn Group.of(a: Id, b: Id, c: Id) -> Group {
+  claim result.has(a) and result.has(b) and result.has(c)
+
   low = min(a, min(b, c))
   middle = max(min(a, b), min(max(a, b), c))
   high = max(a, max(b, c))
   if low == high { return :single(low) }
   if low < middle < high { :triple(low, middle, high) } else { :pair(low, high) }
+}
+
+pub spec fn Group.has(self, id: Id) -> Bool {
+  match self {
+    :single(a) => id == a
+    :pair(a, b) => id == a or id == b
+    :triple(a, b, c) => id == a or id == b or id == c
+  }
 }
 
 // Whether the group's ids are in rising order, and are all in the basket.
@@ -25,9 +35,28 @@ pub spec fn Group.is_in(self, basket: [Id]) -> Bool {
   }
 }
 
+// Whether each survivor's ids are in rising order, and have upper bounds at least as high as its.
+pub spec fn items_outlast_groups(counts: LossyCounts<Group>) -> Bool {
+  every group, count in counts.survivors {
+    match group {
+      :single(_) => true
+      :pair(a, b) => a < b and outlasts(counts, a, count) and outlasts(counts, b, count)
+      :triple(a, b, c) => a < b < c
+        and outlasts(counts, a, count)
+        and outlasts(counts, b, count)
+        and outlasts(counts, c, count)
+    }
+  }
+}
+
+spec fn outlasts(counts: LossyCounts<Group>, id: Id, count: Count) -> Bool {
+  counts.count(:single(id)).at_most() >= count.at_most()
+}
+
 // Counts one appearance of each group in the basket.
 pub fn record_groups(edit counts: LossyCounts<Group>, basket: [Id]) {
   proved require is_rising(basket)
+  claim if items_outlast_groups(old counts) { items_outlast_groups(counts) }
   claim counts.sweeps == old counts.sweeps
   claim every group: Group {
     counts.count(group).follows((old counts).count(group), group.is_in(basket))

@@ -75,6 +75,15 @@ pub spec fn Ids.extends(self, earlier: Ids<Item>) -> Bool {
 
 // Drops the items whose ids aren't needed any more.
 pub fn Ids.retain(edit self, is_needed: pure fn(Id) -> Bool) {
+  claim every item: Item {
+    before = (old @by_item).get(item)
+    if before is some(id) and is_needed(id) {
+      @by_item.get(item) == id
+    } else {
+      not @by_item.has(item)
+    }
+  }
+
   @by_item.retain((_, id) => is_needed(id))
   @items.retain((id, _) => is_needed(id))
 }
