@@ -88,6 +88,16 @@ fn Counter.companion(self, given: Item, item: Item, share: Share) -> Companion<I
   // An item outlasts its pairs, so the range can't go past 1.
   proof combinations.items_outlast_pairs(@combinations)
   reliability = Reliability.of(count, given_at_most)
+
+  // The range holds for the true counts, and so does any higher limit.
+  proof {
+    with_given = @accepted.true_count(given, given, given)
+    range_holds(count, given_at_most, @accepted.true_count(given, item, item), with_given)
+    prove if reliability.at_most <= share {
+      reliability.at_most.units * with_given <= share.units * with_given
+    }
+  }
+
   if reliability.at_most <= share { return none }
   Companion { item, count, reliability }
 }
@@ -103,15 +113,19 @@ fn Counter.others_at_most(self, given: Item, share: Share) -> Share {
 
   given_at_most = @item_count(given).at_most()
   if given_at_most == 0 { return share }
-  dropped = Reliability.of(@combinations.counts.forgotten(), given_at_most)
+  forgotten = @combinations.counts.forgotten()
+  dropped = Reliability.of(forgotten, given_at_most)
 
   // The range of a forgotten count holds for every pair that was dropped.
   proof {
-    prove share.units * @accepted.true_count(given, given, given) <= share.units * given_at_most
+    with_given = @accepted.true_count(given, given, given)
+    prove share.units * with_given <= share.units * given_at_most
     prove every other: Item {
       if @combinations.count(given, other, other).seen == 0 {
         @accepted.accompanies_at_most(given, other, dropped.at_most)
       }
+    } by {
+      range_holds(forgotten, given_at_most, @accepted.true_count(given, other, other), with_given)
     }
   }
 
@@ -127,14 +141,17 @@ fn Reliability.of(pair: Count, given_at_most: Int) -> Reliability {
     (result.at_most <= share) == (pair.at_most() * shares.whole <= share.units * given_at_most)
   }
 
-  claim every both: Size, given: Size {
-    if pair.seen <= both and 0 <= given_at_most - given <= pair.at_most() - both {
-      result.at_least.units * given <= both * shares.whole <= result.at_most.units * given
-    }
-  }
-
   Reliability {
     at_least: shares.rounded_down(pair.seen, given_at_most),
     at_most: shares.rounded_up(pair.at_most(), given_at_most),
   }
+}
+
+// The range covers both / given, for any true counts of a pair and its item that fit their bounds.
+proof fn range_holds(pair: Count, given_at_most: Int, both: Int, given: Int) {
+  require pair.at_most() <= given_at_most, 0 < given_at_most <= Int.max_value()
+  require pair.seen <= both, 0 <= given_at_most - given <= pair.at_most() - both
+
+  spec range = Reliability.of(pair, given_at_most)
+  claim range.at_least.units * given <= both * shares.whole <= range.at_most.units * given
 }
