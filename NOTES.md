@@ -14,3 +14,9 @@
 5. An oversized basket is refused whole and changes no counts, and no other basket is refused.
 6. How reliably one item really accompanies another lies within the range that I'm given.
 7. What's too rare to matter is dropped, so a long stream of one-off items doesn't fill my memory.
+
+## Other rules
+- An empty basket, or one with a single item, still counts toward the total that shares are taken of. A refused one doesn't.
+- A reliability's range is rounded outward to nine places.
+- The error setting is more than 0 and less than 1, and the basket limit is at least 2.
+- Answers that tie, and the items in a combination, come in no promised order.

@@ -1,2 +1,64 @@
 # together
-Counts the pairs and triples of items that occur together in a stream of baskets, by lossy counting.
+A Stet package that finds the items that occur together, such as the tags on articles or the symptoms in crash reports. You feed it a stream of small baskets, and it counts their pairs and triples by lossy counting: every so often it drops those that are too rare to matter, and each answer has bounds on what was forgotten.
+
+Add it to your project with `stet add PATH/TO/THIS/FOLDER local/together`, and then:
+
+```stet
+import local/together { Counter }
+
+fn main() {
+  // A count may be uncertain by up to 0.1% of the baskets.
+  var tags = Counter<Text>.new(error: 0.001)
+  tags.add(["bread", "baking", "yeast"])
+  tags.add(["baking", "bread"])
+  tags.add(["baking", "bread", "rye"])
+  tags.add(["baking", "cake"])
+
+  // Prints: baking + bread: 3
+  for found in tags.frequent(0.5) {
+    Console.print("{found.items.sorted().join(" + ")}: {found.count}")
+  }
+
+  // Prints: bread: 0.75 to 0.75
+  for companion in tags.suggest("baking").companions {
+    range = companion.reliability
+    Console.print("{companion.item}: {F64(range.at_least)} to {F64(range.at_most)}")
+  }
+}
+```
+
+demo/main.stet has a longer stream, in which things are forgotten. Build it with `stet build demo/main.stet -o tmp/demo`, and run `tmp/demo`.
+
+## Calls
+An item can be of any type that a Map could keep as its key: text, whole numbers, or your own records and variants. It needs no order. A share is an exact decimal from 0 to 1, with up to nine places.
+
+| Call | What it does |
+|-|-|
+| `Counter<Item>.new(error, max_basket_size)` | Makes an empty counter. The size may be left out, and is then 20. |
+| `add(basket)` | Counts a list of items, ignoring their order and repeats. It fails with `Oversized` if there are more than `max_basket_size` different ones. |
+| `frequent(share)` | Lists the pairs and triples that may be in more than that share of the baskets, most seen first. It fails with `ShareTooSmall` unless the share exceeds `error`. |
+| `suggest(item, share)` | Lists the surviving `companions` that may be in more than that share of the item's baskets, most reliable first. The share may be left out, and is then 0.5. |
+| `item_count(a)`, `pair_count(a, b)`, `triple_count(a, b, c)` | Returns the `Count` of any items, even ones that were dropped or never seen. |
+| `baskets`, `survivor_count()` | How many baskets were accepted, and how many counts are held in memory. |
+
+A `Count` has the appearances that were `seen`, and how many earlier ones were `maybe_missed`. The true count is from `seen` to `at_most()`, which is their sum.
+
+A companion's `reliability` is the share of the given item's baskets that had the companion too, from `at_least` to `at_most`. A rare item gets wide ranges, and its companions may have been dropped, so `suggest` also returns `others_at_most`: no item that it left out is more reliable than that.
+
+## Time and memory
+A basket of 5 items updates 25 counts, and one of 20 updates 1,350. Rare counts are dropped after every 1 / `error` baskets, so a smaller error takes more memory. With an error of 0.001, bench/main.stet counted 20 million baskets of 5 tags in about 20 seconds and 13 MB, and 100,000 baskets of 20 tags in about 8 seconds and 80 MB.
+
+## What's proved
+These hold for every stream of baskets. The proofs are checked for items of Text, Int, a record and two variants (proved.stet), and other types run the same code.
+- A basket adds exactly one to each of its combinations, and nothing to any other.
+- A true count lies within its bounds, even if it was dropped. The bounds are at most `error` × `baskets` apart.
+- `frequent` answers whenever the share exceeds `error`, and returns every pair and triple that's truly above the share. Whatever it returns is truly above the share less `error`.
+- A basket is refused exactly when it's oversized, and then nothing changes.
+- A companion's true reliability lies within its range, and no item that's left out is more reliable than `others_at_most`. That's the share that you asked for, if that share of the item's baskets is at least `error` × `baskets`.
+
+## What's only tested
+- That one-off items don't pile up in memory. Each sweep is proved to reset the rare counts, but no limit on memory is proved.
+- The order of the answers, and that none is listed twice.
+- That a reliability's range is narrow, and that `suggest` leaves out the items that can't be above the share.
+
+The ranges of a share and of the two settings are checked at run time, unless the compiler can prove them. For a number from outside, `Share.of`, `ErrorShare.of` and `BasketLimit.of` return none if it's out of range.
