@@ -131,6 +131,26 @@ test "what was forgotten widens a reliability's range" {
   expect counter.suggest(1).companions[0].reliability == Reliability { at_least: 0.6, at_most: 0.8 }
 }
 
+test "a pair that's newer than its item has a range only as wide as what it may have missed" {
+  var counter = Counter<Int>.new(0.1)
+  counter.add_times(20, [1])
+  counter.add_times(30, [1, 2])
+  expect counter.suggest(1).companions.map(companion => companion.reliability)
+    == [Reliability { at_least: 0.6, at_most: 0.64 }]
+}
+
+test "a dropped pair isn't suggested, and raises the limit on others only as far as it could reach" {
+  var counter = Counter<Int>.new(0.1)
+  counter.add([1, 2])
+  counter.add_times(2, [1])
+  counter.add_times(17, [2])
+
+  // Both items have survived, and their pair may have been in two of item 1's three baskets.
+  expect counter.pair_count(1, 2) == Count { seen: 0, maybe_missed: 2 }
+  expect counter.suggest(1) == Suggestions { companions: [], others_at_most: 0.666666667 }
+  expect counter.suggest(1, 0.7).others_at_most == 0.7
+}
+
 test "an item that was dropped may have had any companion" {
   var counter = Counter<Int>.new(0.1)
   counter.add([1, 2])

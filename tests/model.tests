@@ -1,4 +1,6 @@
 // Compares the package, as a user sees it, with a list of all the baskets that it should accept.
+// Each answer has to hold for the true counts, and to be just what plain lossy counting gives, so
+// that one which is true but needlessly vague fails too.
 
 import random
 import together { Count, Counter, ErrorShare, Oversized, Share }
@@ -9,9 +11,28 @@ type Item = tea | milk | jam | bread | soap | rice
 const billion = 1_000_000_000
 const max_basket_size = 4
 const errors: List<ErrorShare> = [0.03, 0.1, 0.3, 0.5]
+const usual_shares: List<Share> = [0, 0.5, 1]
 
 fn true_count(baskets: [List<Item>], items: [Item]) -> Int {
   baskets.count(basket => items.all(item => basket.has(item)))
+}
+
+// Lossy counting of one combination alone, from the start of the stream.
+fn plain_count(baskets: [List<Item>], error: ErrorShare, items: [Item]) -> Count {
+  var seen = 0, maybe_missed = 0, sweeps = 0, since_sweep = 0
+  for basket in baskets {
+    if items.all(item => basket.has(item)) { seen += 1 }
+    since_sweep += 1
+    if since_sweep * error.units < billion { continue }
+    since_sweep = 0
+    sweeps += 1
+    if seen + maybe_missed <= sweeps {
+      seen = 0
+      maybe_missed = sweeps
+    }
+  }
+
+  Count { seen, maybe_missed }
 }
 
 // Every set of one, two or three items.
@@ -32,11 +53,16 @@ fn reported_count(counter: Counter<Item>, items: [Item]) -> Count {
 
 fn check_counts(counter: Counter<Item>, baskets: [List<Item>]) {
   expect counter.baskets == baskets.size
+  var survivors = 0
   for items in small_sets() {
     count = reported_count(counter, items)
     expect count.seen <= true_count(baskets, items) <= count.at_most()
     expect count.maybe_missed * billion <= counter.error.units * baskets.size
+    expect count == plain_count(baskets, counter.error, items)
+    if count.seen > 0 { survivors += 1 }
   }
+
+  expect counter.survivor_count() == survivors
 }
 
 fn check_frequent(counter: Counter<Item>, baskets: [List<Item>], share: Share) {
@@ -53,6 +79,9 @@ fn check_frequent(counter: Counter<Item>, baskets: [List<Item>], share: Share) {
     times_found = found.count(combination => Set.of(combination.items) == Set.of(items))
     is_frequent = true_count(baskets, items) * billion > share.units * baskets.size
     expect if is_frequent { times_found == 1 } else { times_found <= 1 }
+
+    at_most = plain_count(baskets, counter.error, items).at_most()
+    expect (times_found == 1) == (at_most * billion > share.units * baskets.size)
   }
 }
 
@@ -77,6 +106,29 @@ fn check_suggestions(counter: Counter<Item>, baskets: [List<Item>], given: Item,
   }
 }
 
+fn check_precision(counter: Counter<Item>, baskets: [List<Item>], given: Item, share: Share) {
+  suggestions = counter.suggest(given, share)
+  total = plain_count(baskets, counter.error, [given]).at_most()
+  if total == 0 {
+    expect suggestions.companions.is_empty() and suggestions.others_at_most == share
+    return
+  }
+
+  for other in Item.all.filter(item => item != given) {
+    pair = plain_count(baskets, counter.error, [given, other])
+    found = suggestions.companions.first_where(companion => companion.item == other)
+    expect (found is not none) == (pair.seen > 0 and pair.at_most() * billion > share.units * total)
+    if found?.reliability is some(range) {
+      expect range.at_least.units == pair.seen * billion / total
+      expect range.at_most.units == (pair.at_most() * billion).ceil_div(total)
+    }
+  }
+
+  // No accepted basket has every item, so this is the upper bound of whatever isn't held.
+  forgotten = plain_count(baskets, counter.error, Item.all).at_most()
+  expect suggestions.others_at_most.units == max(share.units, (forgotten * billion).ceil_div(total))
+}
+
 // Feeds in the stream, and checks every kind of answer after each `interval` baskets.
 fn check_stream(stream: [List<Item>], error: ErrorShare, interval: Int) {
   var counter = Counter<Item>.new(error, max_basket_size), accepted = List<List<Item>>()
@@ -93,8 +145,10 @@ fn check_stream(stream: [List<Item>], error: ErrorShare, interval: Int) {
     check_frequent(counter, accepted, error + 0.000000001)
     check_frequent(counter, accepted, error * 2)
     for given in Item.all {
-      check_suggestions(counter, accepted, given, 0)
-      check_suggestions(counter, accepted, given, 0.5)
+      for share in usual_shares {
+        check_suggestions(counter, accepted, given, share)
+        check_precision(counter, accepted, given, share)
+      }
     }
   }
 }
