@@ -20,6 +20,7 @@ pub data Suggestions<Item: Owned> {
 // unless their pair with it has been dropped. The highest `reliability.at_least` comes first.
 pub fn Counter.suggest(self, given: Item, share: Share = 0.5) -> Suggestions<Item> {
   claim every found in result.companions { @is_true_companion(given, found) }
+  claim every found in result.companions { @has_narrow_range(given, found) }
 
   // Nothing more reliable than `others_at_most` is left out.
   claim every other: Item {
@@ -44,6 +45,20 @@ spec fn Counter.is_true_companion(self, given: Item, companion: Companion<Item>)
     and @accepted.accompanies_at_most(given, companion.item, companion.reliability.at_most)
 }
 
+// Whether the range is the pair's bounds over the item's upper bound, rounded outward. Apart from
+// that rounding, it then spans no more baskets than the error setting allows.
+spec fn Counter.has_narrow_range(self, given: Item, companion: Companion<Item>) -> Bool {
+  opaque
+  range = companion.reliability
+  given_at_most = @combinations.count(given, given, given).at_most()
+  shares.is_rounded_down(range.at_least, companion.count.seen, given_at_most)
+    and shares.is_rounded_up(range.at_most, companion.count.at_most(), given_at_most)
+    and range.inner_width() * @accepted.true_count(given, given, given) <= @error.units * @baskets
+}
+
+// The range's width in a share's units, less the one that rounding may have added at each end.
+spec fn Reliability.inner_width(self) -> Int { @at_most.units - @at_least.units - 2 }
+
 // Whether this share of the item's baskets is at least the error setting's share of all baskets.
 spec fn Counter.is_beyond_error(self, given: Item, share: Share) -> Bool {
   share.units * @accepted.true_count(given, given, given) >= @error.units * @baskets
@@ -59,6 +74,7 @@ spec fn Counter.may_omit(self, given: Item, other: Item, share: Share) -> Bool {
 
 fn Counter.companions(self, given: Item, share: Share) -> List<Companion<Item>> {
   claim every found in result { @is_true_companion(given, found) }
+  claim every found in result { @has_narrow_range(given, found) }
   claim every other: Item {
     @may_omit(given, other, share) or any found in result { found.item == other }
   }
@@ -79,6 +95,7 @@ fn Counter.companions(self, given: Item, share: Share) -> List<Companion<Item>> 
 
 fn Counter.companion(self, given: Item, item: Item, share: Share) -> Companion<Item>? {
   claim if result is some(found) { found.item == item and @is_true_companion(given, found) }
+  claim if result is some(found) { @has_narrow_range(given, found) }
   claim if result is none { @may_omit(given, item, share) }
 
   count = @pair_count(given, item)
@@ -93,6 +110,7 @@ fn Counter.companion(self, given: Item, item: Item, share: Share) -> Companion<I
   proof {
     with_given = @accepted.true_count(given, given, given)
     range_holds(count, given_at_most, @accepted.true_count(given, item, item), with_given)
+    range_is_narrow(count, given_at_most, with_given)
     prove if reliability.at_most <= share {
       reliability.at_most.units * with_given <= share.units * with_given
     }
@@ -154,4 +172,15 @@ proof fn range_holds(pair: Count, given_at_most: Int, both: Int, given: Int) {
 
   spec range = Reliability.of(pair, given_at_most)
   claim range.at_least.units * given <= both * shares.whole <= range.at_most.units * given
+}
+
+// The range spans no more of the item's baskets than the pair may have missed.
+proof fn range_is_narrow(pair: Count, given_at_most: Int, given: Int) {
+  require pair.at_most() <= given_at_most, 0 < given_at_most <= Int.max_value()
+  require 0 <= given <= given_at_most
+
+  spec width = Reliability.of(pair, given_at_most).inner_width()
+  claim width * given <= pair.maybe_missed * shares.whole
+
+  prove width * given_at_most <= pair.maybe_missed * shares.whole
 }

@@ -29,11 +29,19 @@ pub fn part_of(total: Int, share: Share) -> Int {
   total.mul_div(share.units, whole, :floor) else never
 }
 
+pub spec fn is_rounded_down(share: Share, part: Int, total: Int) -> Bool {
+  share.units * total <= part * whole < (share.units + 1) * total
+}
+
+pub spec fn is_rounded_up(share: Share, part: Int, total: Int) -> Bool {
+  (share.units - 1) * total < part * whole <= share.units * total
+}
+
 // The largest share that's no more than part / total.
 pub fn rounded_down(part: Int, total: Int) -> Share {
   require 0 <= part <= total, total > 0
 
-  claim result.units * total <= part * whole < (result.units + 1) * total
+  claim is_rounded_down(result, part, total)
 
   Fraction.units(whole.mul_div(part, total, :floor) else never)
 }
@@ -42,7 +50,7 @@ pub fn rounded_down(part: Int, total: Int) -> Share {
 pub fn rounded_up(part: Int, total: Int) -> Share {
   require 0 <= part <= total, total > 0
 
-  claim (result.units - 1) * total < part * whole <= result.units * total
+  claim is_rounded_up(result, part, total)
 
   1 - rounded_down(total - part, total)
 }
