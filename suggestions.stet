@@ -30,6 +30,7 @@ pub fn Counter.suggest(self, given: Item, share: Share = 0.5) -> Suggestions<Ite
   }
 
   claim if @is_beyond_error(given, share) { result.others_at_most == share }
+  claim @is_tight_limit(given, share, result.others_at_most)
 
   var companions = @companions(given, share)
   companions.sort_by(companion => -companion.count.seen)
@@ -62,6 +63,16 @@ spec fn Reliability.inner_width(self) -> Int { @at_most.units - @at_least.units 
 // Whether this share of the item's baskets is at least the error setting's share of all baskets.
 spec fn Counter.is_beyond_error(self, given: Item, share: Share) -> Bool {
   share.units * @accepted.true_count(given, given, given) >= @error.units * @baskets
+}
+
+// Whether the limit is the share, or has been raised only as far as a dropped pair could reach.
+// Apart from rounding, that's no more baskets than the error setting allows.
+spec fn Counter.is_tight_limit(self, given: Item, share: Share, limit: Share) -> Bool {
+  opaque
+  given_at_most = @combinations.count(given, given, given).at_most()
+  if limit <= share { return limit == share }
+  shares.is_rounded_up(limit, @combinations.counts.sweeps, given_at_most)
+    and (limit.units - 1) * @accepted.true_count(given, given, given) <= @error.units * @baskets
 }
 
 // Whether `suggest` may leave out this item: it's the given one, was dropped, or is too unreliable.
@@ -128,6 +139,7 @@ fn Counter.others_at_most(self, given: Item, share: Share) -> Share {
   }
 
   claim if @is_beyond_error(given, share) { result == share }
+  claim @is_tight_limit(given, share, result)
 
   given_at_most = @item_count(given).at_most()
   if given_at_most == 0 { return share }
