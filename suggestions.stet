@@ -22,6 +22,15 @@ pub fn Counter.suggest(self, given: Item, share: Share = 0.5) -> Suggestions<Ite
   claim every found in result.companions { @is_true_companion(given, found) }
   claim every found in result.companions { @has_narrow_range(given, found) }
 
+  // It lists just the items that qualify, and none of those is made up or far too unreliable.
+  claim every found in result.companions { @qualifies(given, found.item, share) }
+  claim every found in result.companions { @is_plausible(given, found.item, share) }
+  claim every other: Item {
+    if @qualifies(given, other, share) {
+      any found in result.companions { found.item == other }
+    }
+  }
+
   // Nothing more reliable than `others_at_most` is left out.
   claim every other: Item {
     other == given
@@ -75,6 +84,23 @@ spec fn Counter.is_tight_limit(self, given: Item, share: Share, limit: Share) ->
     and (limit.units - 1) * @accepted.true_count(given, given, given) <= @error.units * @baskets
 }
 
+// Whether it's another item, whose pair with the given one has survived and may be above the share.
+spec fn Counter.qualifies(self, given: Item, other: Item, share: Share) -> Bool {
+  opaque
+  pair = @combinations.count(given, other, other)
+  given_at_most = @combinations.count(given, given, given).at_most()
+  other != given and pair.seen > 0 and pair.at_most() * shares.whole > share.units * given_at_most
+}
+
+// Whether the two have truly been together, and fall short of the share by fewer baskets than the
+// error setting allows, if at all.
+spec fn Counter.is_plausible(self, given: Item, other: Item, share: Share) -> Bool {
+  opaque
+  both = @accepted.true_count(given, other, other)
+  shortfall = share.units * @accepted.true_count(given, given, given) - both * shares.whole
+  both > 0 and shortfall < @error.units * @baskets
+}
+
 // Whether `suggest` may leave out this item: it's the given one, was dropped, or is too unreliable.
 spec fn Counter.may_omit(self, given: Item, other: Item, share: Share) -> Bool {
   opaque
@@ -86,8 +112,16 @@ spec fn Counter.may_omit(self, given: Item, other: Item, share: Share) -> Bool {
 fn Counter.companions(self, given: Item, share: Share) -> List<Companion<Item>> {
   claim every found in result { @is_true_companion(given, found) }
   claim every found in result { @has_narrow_range(given, found) }
+  claim every found in result { @qualifies(given, found.item, share) }
+  claim every found in result { @is_plausible(given, found.item, share) }
   claim every other: Item {
     @may_omit(given, other, share) or any found in result { found.item == other }
+  }
+
+  claim every other: Item {
+    if @qualifies(given, other, share) {
+      any found in result { found.item == other }
+    }
   }
 
   var companions = List<Companion<Item>>()
@@ -96,6 +130,12 @@ fn Counter.companions(self, given: Item, share: Share) -> List<Companion<Item>> 
       _rest.has(other)
         or @may_omit(given, other, share)
         or any found in companions { found.item == other }
+    }
+
+    invariant every other: Item {
+      if @qualifies(given, other, share) {
+        _rest.has(other) or any found in companions { found.item == other }
+      }
     }
 
     if @companion(given, item, share) is some(companion) { companions.push(companion) }
@@ -107,7 +147,13 @@ fn Counter.companions(self, given: Item, share: Share) -> List<Companion<Item>> 
 fn Counter.companion(self, given: Item, item: Item, share: Share) -> Companion<Item>? {
   claim if result is some(found) { found.item == item and @is_true_companion(given, found) }
   claim if result is some(found) { @has_narrow_range(given, found) }
-  claim if result is none { @may_omit(given, item, share) }
+  claim if result is none {
+    @may_omit(given, item, share)
+  } else {
+    @is_plausible(given, item, share)
+  }
+
+  claim (result is not none) == @qualifies(given, item, share)
 
   count = @pair_count(given, item)
   if item == given or count.seen == 0 { return none }
