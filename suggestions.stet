@@ -41,8 +41,22 @@ pub fn Counter.suggest(self, given: Item, share: Share = 0.5) -> Suggestions<Ite
   claim if @is_beyond_error(given, share) { result.others_at_most == share }
   claim @is_tight_limit(given, share, result.others_at_most)
 
+  // None is listed twice, and the most reliable come first.
+  claim result.companions.all_distinct(found => found.item)
+  claim every i in 1..result.companions.size {
+    result.companions[i - 1].reliability.at_least >= result.companions[i].reliability.at_least
+  }
+
   var companions = @companions(given, share)
   companions.sort_by(companion => -companion.count.seen)
+
+  // All the ranges have one divisor, so the most seen are the most reliable.
+  prove every i in 1..companions.size {
+    companions[i - 1].reliability.at_least >= companions[i].reliability.at_least
+  } by {
+    more_seen_is_more_reliable(self, given, companions[i - 1], companions[i])
+  }
+
   Suggestions { companions, others_at_most: @others_at_most(given, share) }
 }
 
@@ -114,6 +128,7 @@ fn Counter.companions(self, given: Item, share: Share) -> List<Companion<Item>> 
   claim every found in result { @has_narrow_range(given, found) }
   claim every found in result { @qualifies(given, found.item, share) }
   claim every found in result { @is_plausible(given, found.item, share) }
+  claim result.all_distinct(found => found.item)
   claim every other: Item {
     @may_omit(given, other, share) or any found in result { found.item == other }
   }
@@ -126,6 +141,8 @@ fn Counter.companions(self, given: Item, share: Share) -> List<Companion<Item>> 
 
   var companions = List<Companion<Item>>()
   for item, _ in @combinations.ids.by_item {
+    invariant companions.all_distinct(found => found.item)
+    invariant every found in companions { not _rest.has(found.item) }
     invariant every other: Item {
       _rest.has(other)
         or @may_omit(given, other, share)
@@ -241,4 +258,16 @@ proof fn range_is_narrow(pair: Count, given_at_most: Int, given: Int) {
   claim width * given <= pair.maybe_missed * shares.whole
 
   prove width * given_at_most <= pair.maybe_missed * shares.whole
+}
+
+proof fn more_seen_is_more_reliable<Item: Key + Copy + Owned>(
+  counter: Counter<Item>,
+  given: Item,
+  a: Companion<Item>,
+  b: Companion<Item>,
+) {
+  require counter.has_narrow_range(given, a), counter.has_narrow_range(given, b)
+  require a.count.seen >= b.count.seen
+
+  claim a.reliability.at_least >= b.reliability.at_least
 }

@@ -194,6 +194,19 @@ pub fn Counter.frequent(self, share: Share) -> List<Combination<Item>> fails Sha
     }
   }
 
+  // A combination that can at best tie with the share isn't above it.
+  claim if succeeds {
+    every found in result {
+      found.count.at_most() * shares.whole > share.units * @baskets
+    }
+  }
+
+  // None is listed twice, and the most seen come first.
+  claim if succeeds { combinations.all_differ(result) }
+  claim if succeeds {
+    every i in 1..result.size { result[i - 1].count.seen >= result[i].count.seen }
+  }
+
   if share <= @error { fail ShareTooSmall { share, error: @error } }
 
   threshold = shares.part_of(@baskets, share)

@@ -15,6 +15,18 @@ pub spec fn Combination.is_of<Item: Key + Owned>(self, a: Item, b: Item, c: Item
     and every item in @items { item == a or item == b or item == c }
 }
 
+spec fn Combination.has_same_items<Item: Key + Owned>(self, other: Combination<Item>) -> Bool {
+  (every item in @items { other.items.has(item) })
+    and every item in other.items { @items.has(item) }
+}
+
+// Whether no two of them have the same items, in any order.
+pub spec fn all_differ<Item: Key + Owned>(found: [Combination<Item>]) -> Bool {
+  every j in 0..found.size {
+    every i in 0..j { not found[i].has_same_items(found[j]) }
+  }
+}
+
 pub type Combinations<Item: Key + Copy + Owned> {
   pub readonly ids: Ids<Item>,
   pub readonly counts: LossyCounts<Group>,
@@ -116,6 +128,7 @@ pub spec fn Combinations.agrees_with(self, combination: Combination<Item>) -> Bo
 // The surviving pairs and triples that may have appeared more than `threshold` times.
 pub fn Combinations.above(self, threshold: Int) -> List<Combination<Item>> {
   claim every found in result { @agrees_with(found) and found.count.at_most() > threshold }
+  claim all_differ(result)
   claim every a: Item, b: Item, c: Item {
     if a != b and @count(a, b, c).at_most() > threshold >= @counts.sweeps {
       any found in result { found.is_of(a, b, c) }
@@ -134,6 +147,12 @@ pub fn Combinations.above(self, threshold: Int) -> List<Combination<Item>> {
           and @group_of(a, b, c) is some(theirs) {
         _rest.has(theirs) or any found in combinations { found.is_of(a, b, c) }
       }
+    }
+
+    invariant all_differ(combinations)
+    invariant every found in combinations {
+      @group_of(found.items[0], found.items[1], found.items[found.items.size - 1]) is some(theirs)
+        and not _rest.has(theirs)
     }
 
     if group is :single(_) or count.at_most() <= threshold { continue }
