@@ -67,6 +67,16 @@ test "a long stream of one-off items doesn't fill memory" {
   expect counter.pair_count(-1, -2) == exactly(5000)
 }
 
+test "an item is stored only while it has a count" (stream: List<List<u8>>) {
+  var counter = Counter<u8>.new(0.3, max_basket_size: 4)
+  for basket in stream {
+    counter.add(basket) catch Oversized { .. } {}
+    numbering = counter.combinations.ids
+    expect numbering.by_item.all((item, _) => counter.item_count(item).seen > 0)
+    expect numbering.items.size == numbering.by_item.size
+  }
+}
+
 type Symptom = hang | signal(Int) | in_module(Text)
 
 test "items needn't have an order" {

@@ -1,0 +1,69 @@
+// Tries to fill a counter's memory, with several kinds of stream and at several settings.
+
+import random
+import together { Counter, ErrorShare }
+
+// The error, how many baskets come between two sweeps, and the counts that one basket updates.
+table Setting | error: ErrorShare | window: Int | basket_size: Int | groups: Int {
+  coarsest    | 0.999999999       | 2           | 2                | 3
+  uneven      | 0.3               | 4           | 7                | 63
+  coarse      | 0.1               | 10          | 5                | 25
+  fine        | 0.01              | 100         | 3                | 7
+}
+
+const windows = 64
+
+// Baskets with different numbers have no item in common.
+fn Setting.basket(self, number: Int) -> List<Int> {
+  List.filled_by(@basket_size, i => number * @basket_size + i)
+}
+
+fn Setting.limit(self, baskets: Int) -> Int {
+  @groups * @window * (1 + (baskets / @window).bit_width())
+}
+
+// Checks the limit after every basket, and returns the most counts that were ever held.
+fn Setting.peak(self, stream: [List<Int>]) -> Int {
+  var counter = Counter<Int>.new(@error), peak = 0
+  for basket in stream {
+    counter.add(basket)
+    expect counter.survivor_count() <= @limit(counter.baskets)
+    peak = max(peak, counter.survivor_count())
+  }
+
+  peak
+}
+
+test "one-off baskets are only held until the next sweep" {
+  setting = each(Setting.all)
+  stream = List.filled_by(windows * setting.window, number => setting.basket(number))
+  expect setting.peak(stream) == setting.groups * (setting.window - 1)
+}
+
+test "baskets that come back too slowly never build up" {
+  setting = each(Setting.all)
+  stream = List.filled_by(windows * setting.window, at => setting.basket(at % setting.window))
+  expect setting.peak(stream) == setting.groups * (setting.window - 1)
+}
+
+test "baskets that repeat just enough to last until the end come near the limit" {
+  setting = each(Setting.all)
+  length = windows * setting.window - 1
+  var stream = List<List<Int>>()
+  while stream.size < length {
+    windows_left = windows - stream.size / setting.window
+    stream.grow_by(windows_left, setting.basket(stream.size))
+  }
+
+  expect setting.peak(stream[..length]) > setting.limit(length) / 3
+}
+
+test "a few common items among many rare ones stay within the limit" {
+  setting = each(Setting.all)
+  var rng = random.new(each(0..3)), stream = List<List<Int>>()
+  for _ in 0..windows * setting.window {
+    stream.push(List.filled_by(setting.basket_size, _ => rng.below(2 << rng.below(12))))
+  }
+
+  _ = setting.peak(stream)
+}
