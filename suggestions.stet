@@ -54,7 +54,11 @@ pub fn Counter.suggest(self, given: Item, share: Share = 0.5) -> Suggestions<Ite
   prove every i in 1..companions.size {
     companions[i - 1].reliability.at_least >= companions[i].reliability.at_least
   } by {
-    more_seen_is_more_reliable(self, given, companions[i - 1], companions[i])
+    shares.rounding_keeps_order(
+      companions[i].count.seen,
+      companions[i - 1].count.seen,
+      @combinations.count(given, given, given).at_most(),
+    )
   }
 
   Suggestions { companions, others_at_most: @others_at_most(given, share) }
@@ -258,16 +262,4 @@ proof fn range_is_narrow(pair: Count, given_at_most: Int, given: Int) {
   claim width * given <= pair.maybe_missed * shares.whole
 
   prove width * given_at_most <= pair.maybe_missed * shares.whole
-}
-
-proof fn more_seen_is_more_reliable<Item: Key + Copy + Owned>(
-  counter: Counter<Item>,
-  given: Item,
-  a: Companion<Item>,
-  b: Companion<Item>,
-) {
-  require counter.has_narrow_range(given, a), counter.has_narrow_range(given, b)
-  require a.count.seen >= b.count.seen
-
-  claim a.reliability.at_least >= b.reliability.at_least
 }

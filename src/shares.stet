@@ -54,3 +54,11 @@ pub fn rounded_up(part: Int, total: Int) -> Share {
 
   1 - rounded_down(total - part, total)
 }
+
+pub proof fn rounding_keeps_order(smaller: Int, larger: Int, total: Int) {
+  require smaller <= larger
+
+  claim every a: Share, b: Share {
+    if is_rounded_down(a, smaller, total) and is_rounded_down(b, larger, total) { a <= b }
+  }
+}
