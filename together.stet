@@ -8,8 +8,10 @@ part suggestions
 must only panic explicitly
 
 import ./src/combinations { Combinations }
-import ./src/history { History }
+import ./src/groups { groups_among }
+import ./src/history { History, count_different }
 import ./src/lossy
+import ./src/memory { Workload, binary_digits }
 import ./src/shares
 
 // Two or three `items`, and the `count` of the baskets that had them all.
@@ -70,6 +72,17 @@ pub type Counter<Item: Key + Copy + Owned> {
     @combinations.count(a, b, b).at_most() - @accepted.true_count(a, b, b)
       >= @combinations.count(a, a, a).at_most() - @accepted.true_count(a, a, a)
   }
+  // The limit on memory follows from these.
+  claim @workload().accounts_for(@combinations.counts)
+  claim @accepted.largest_basket() <= @max_basket_size
+
+spec fn Counter.workload(self) -> Workload {
+  Workload {
+    baskets: @baskets,
+    window: shares.baskets_per_miss(@error),
+    per_basket: groups_among(@accepted.largest_basket()),
+  }
+}
 
 // A count's bounds are never further apart than `error` times the number of baskets. Memory grows
 // with 1 / error, and both time and memory grow with the cube of a basket's size.
@@ -118,18 +131,28 @@ pub fn Counter.add(edit self, basket: [Item]) fails Oversized {
     }
   }
 
-  if @baskets % shares.baskets_per_miss(@error) == 0 { @combinations.sweep() }
-}
+  spec recorded = @combinations.counts
+  proof {
+    groups.more_items_have_more_groups((old @accepted).largest_basket(), @accepted.largest_basket())
+    groups.more_items_have_more_groups(count_different(basket), @accepted.largest_basket())
+    memory.basket_is_accounted_for(
+      (old self).workload(),
+      old @combinations.counts,
+      @workload(),
+      recorded,
+    )
+  }
 
-spec fn count_different<Item: Exact + Equal>(items: [Item]) -> Int {
-  last = items.last() else return 0
-  earlier = items[..items.size - 1]
-  count_different(earlier) + if earlier.has(last) { 0 } else { 1 }
+  if @baskets % shares.baskets_per_miss(@error) == 0 {
+    @combinations.sweep()
+    proof memory.sweep_is_accounted_for(@workload(), recorded, @combinations.counts)
+  }
 }
 
 // It stops at the first item too many, so that a huge basket takes no more memory than a full one.
 fn different_items<Item: Key + Copy>(basket: [Item], limit: BasketLimit) -> Set<Item> {
   claim fails == (count_different(basket) > limit)
+  claim if succeeds { result.size == count_different(basket) }
   claim if succeeds {
     every item: Item { result.has(item) == basket.has(item) }
   }
@@ -220,4 +243,17 @@ pub fn Counter.frequent(self, share: Share) -> List<Combination<Item>> fails Sha
 }
 
 // The number of items, pairs and triples that are held in memory.
-pub fn Counter.survivor_count(self) -> Size { @combinations.counts.survivors.size }
+pub fn Counter.survivor_count(self) -> Size {
+  spec window = shares.baskets_per_miss(@error)
+  spec per_window = groups_among(@accepted.largest_basket()) * window
+
+  // Memory grows only with the logarithm of the stream's length, and one-offs don't build up at
+  // all.
+  claim @combinations.counts.survivors.size
+    <= result
+    <= per_window * (1 + binary_digits(@baskets / window))
+  claim result <= per_window + @combinations.counts.repeated()
+
+  proof memory.is_limited(@workload(), @combinations.counts)
+  @combinations.counts.survivors.size
+}

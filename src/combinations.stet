@@ -62,6 +62,7 @@ pub proof fn items_outlast_pairs<Item: Key + Copy + Owned>(kept: Combinations<It
 // Counts one appearance of each combination in the basket.
 pub fn Combinations.record(edit self, basket: Set<Item>) {
   claim @counts.sweeps == old @counts.sweeps
+  claim @counts.grew_by_at_most(old @counts, groups.groups_among(basket.size))
   claim every a: Item, b: Item, c: Item {
     has_appeared = basket.has(a) and basket.has(b) and basket.has(c)
     @count(a, b, c).follows((old self).count(a, b, c), has_appeared)
@@ -83,6 +84,7 @@ pub fn Combinations.record(edit self, basket: Set<Item>) {
 // Drops the combinations and the items that are too rare to matter.
 pub fn Combinations.sweep(edit self) {
   claim @counts.sweeps == old @counts.sweeps + 1
+  claim @counts.grew_by_at_most(old @counts, 0) and @counts.seen_since(@counts.sweeps) == 0
   claim every a: Item, b: Item, c: Item {
     before = (old self).count(a, b, c)
     @count(a, b, c) == if before.at_most() > @counts.sweeps { before } else { @counts.forgotten() }

@@ -53,10 +53,40 @@ spec fn outlasts(counts: LossyCounts<Group>, id: Id, count: Count) -> Bool {
   counts.count(:single(id)).at_most() >= count.at_most()
 }
 
+spec fn pairs_among(items: Int) -> Int { items * (items - 1) / 2 }
+
+// The number of singles, pairs and triples in a basket of this many different items.
+pub spec fn groups_among(items: Int) -> Int {
+  opaque
+  items + pairs_among(items) + items * (items - 1) * (items - 2) / 6
+}
+
+proof fn one_more_item(items: Int) {
+  require items >= 0
+
+  claim pairs_among(items + 1) == pairs_among(items) + items
+  claim groups_among(items + 1) == groups_among(items) + 1 + items + pairs_among(items)
+  claim pairs_among(items) * 2 == items * (items - 1)
+
+  if items > 0 { one_more_item(items - 1) }
+}
+
+pub proof fn more_items_have_more_groups(fewer: Int, more: Int) {
+  require 0 <= fewer <= more
+
+  claim groups_among(fewer) <= groups_among(more)
+
+  if fewer < more {
+    more_items_have_more_groups(fewer, more - 1)
+    one_more_item(more - 1)
+  }
+}
+
 // Counts one appearance of each group in the basket.
 pub fn record_groups(edit counts: LossyCounts<Group>, basket: [Id]) {
   proved require is_rising(basket)
   claim if items_outlast_groups(old counts) { items_outlast_groups(counts) }
+  claim counts.grew_by_at_most(old counts, groups_among(basket.size))
   claim counts.sweeps == old counts.sweeps
   claim every group: Group {
     counts.count(group).follows((old counts).count(group), group.is_in(basket))
@@ -68,6 +98,12 @@ pub fn record_groups(edit counts: LossyCounts<Group>, basket: [Id]) {
       counts.count(group).follows((old counts).count(group), is_done)
     }
 
+    invariant counts.grew_by_at_most(
+      old counts,
+      groups_among(basket.size) - groups_among(basket.size - i),
+    )
+
+    proof one_more_item(basket.size - i - 1)
     record_groups_from(edit counts, a, basket[i + 1..])
   }
 }
@@ -75,6 +111,7 @@ pub fn record_groups(edit counts: LossyCounts<Group>, basket: [Id]) {
 // Counts the groups that begin with `a`, and take any other ids from `later`.
 fn record_groups_from(edit counts: LossyCounts<Group>, a: Id, later: [Id]) {
   proved require is_rising(later)
+  claim counts.grew_by_at_most(old counts, 1 + later.size + pairs_among(later.size))
   claim counts.sweeps == old counts.sweeps
   claim every group: Group {
     is_counted = match group {
@@ -98,6 +135,12 @@ fn record_groups_from(edit counts: LossyCounts<Group>, a: Id, later: [Id]) {
       counts.count(group).follows((old counts).count(group), is_done)
     }
 
+    invariant counts.grew_by_at_most(
+      old counts,
+      1 + j + pairs_among(later.size) - pairs_among(later.size - j),
+    )
+
+    proof one_more_item(later.size - j - 1)
     counts.record(:pair(a, b))
     record_triples(edit counts, a, b, later[j + 1..])
   }
@@ -105,6 +148,7 @@ fn record_groups_from(edit counts: LossyCounts<Group>, a: Id, later: [Id]) {
 
 fn record_triples(edit counts: LossyCounts<Group>, a: Id, b: Id, later: [Id]) {
   proved require is_rising(later)
+  claim counts.grew_by_at_most(old counts, later.size)
   claim counts.sweeps == old counts.sweeps
   claim every group: Group {
     is_counted = group is :triple(x, y, z) and x == a and y == b and later.has(z)

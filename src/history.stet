@@ -4,6 +4,22 @@ import ./shares { Share }
 
 pub spec data History<Item> { baskets: List<List<Item>> }
 
+pub spec fn count_different<Item: Exact + Equal>(items: [Item]) -> Int {
+  last = items.last() else return 0
+  earlier = items[..items.size - 1]
+  count_different(earlier) + if earlier.has(last) { 0 } else { 1 }
+}
+
+// The most different items that any basket has had.
+pub spec fn History.largest_basket<Item: Key>(self) -> Int { most_different(@baskets) }
+
+spec fn most_different<Item: Exact + Equal>(baskets: [List<Item>]) -> Int {
+  claim result >= 0
+
+  last = baskets.last() else return 0
+  max(most_different(baskets[..baskets.size - 1]), count_different(last))
+}
+
 // The number of baskets that have all of these items. Repeating one gives a pair's count.
 pub spec fn History.true_count<Item: Key>(self, a: Item, b: Item, c: Item) -> Int {
   @baskets.count(basket => basket.has(a) and basket.has(b) and basket.has(c))

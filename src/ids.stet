@@ -38,7 +38,7 @@ pub spec fn is_rising(ids: [Id]) -> Bool {
 
 // Returns the ids of all the items, in rising order.
 pub fn Ids.assign_all(edit self, items: Set<Item>) -> List<Id> {
-  claim is_rising(result)
+  claim is_rising(result) and result.size == items.size
   claim every item in items { @by_item.has(item) }
   claim every id: Id {
     result.has(id) == (@items.get(id) is some(item) and items.has(item))

@@ -19,6 +19,11 @@ pub Count is Shown {
   }
 }
 
+// The appearances in the counts that were started after this many sweeps.
+pub spec fn seen_since(counts: [Count], sweep: Int) -> Int {
+  counts.sum(count => if count.maybe_missed >= sweep { count.seen } else { 0 })
+}
+
 pub type LossyCounts<K: Key + Plain> {
   pub readonly survivors: Map<K, Count>,
   // A key that isn't a survivor has appeared at most once for each sweep.
@@ -35,10 +40,24 @@ pub fn LossyCounts.forgotten(self) -> Count { Count { seen: 0, maybe_missed: @sw
 
 pub fn LossyCounts.count(self, key: K) -> Count { @survivors.get(key) else @forgotten() }
 
+pub spec fn LossyCounts.seen_since(self, sweep: Int) -> Int {
+  seen_since(@survivors.values(), sweep)
+}
+
+// The number of survivors that have been seen more than once.
+pub spec fn LossyCounts.repeated(self) -> Int { @survivors.values().count(count => count.seen > 1) }
+
+pub spec fn LossyCounts.grew_by_at_most(self, earlier: LossyCounts<K>, appearances: Int) -> Bool {
+  every sweep: Int {
+    @seen_since(sweep) <= earlier.seen_since(sweep) + appearances
+  }
+}
+
 // Counts one appearance.
 pub fn LossyCounts.record(edit self, key: K) {
   claim @sweeps == old @sweeps
   claim every other: K { @count(other).follows((old self).count(other), other == key) }
+  claim @grew_by_at_most(old self, 1)
 
   edit count = @survivors.get_or_insert(key, @forgotten())
   if count.at_most() == Int.max_value() { panic("no key appears 2^63 times") }
@@ -48,6 +67,7 @@ pub fn LossyCounts.record(edit self, key: K) {
 // Drops the keys that can't have appeared more than once for each sweep, counting this one.
 pub fn LossyCounts.sweep(edit self) {
   claim @sweeps == old @sweeps + 1
+  claim @grew_by_at_most(old self, 0) and @seen_since(@sweeps) == 0
   claim every key: K {
     before = (old self).count(key)
     @count(key) == if before.at_most() > @sweeps { before } else { @forgotten() }
