@@ -31,5 +31,6 @@ fn call_all<Item: Key + Copy + Owned>(basket: [Item], error: ErrorShare, share: 
   var counter = Counter<Item>.new(error)
   counter.add(basket)
   _ = counter.frequent(share)
+  _ = counter.survivor_count()
   for item in basket { _ = counter.suggest(item, share) }
 }

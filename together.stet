@@ -75,6 +75,7 @@ pub type Counter<Item: Key + Copy + Owned> {
   // The limit on memory follows from these.
   claim @workload().accounts_for(@combinations.counts)
   claim @accepted.largest_basket() <= @max_basket_size
+  claim @combinations.has_no_unused_ids()
 
 spec fn Counter.workload(self) -> Workload {
   Workload {
@@ -254,6 +255,10 @@ pub fn Counter.survivor_count(self) -> Size {
     <= per_window * (1 + binary_digits(@baskets / window))
   claim result <= per_window + @combinations.counts.repeated()
 
+  // Nothing else that a counter stores can grow any larger.
+  claim @combinations.ids.by_item.size <= @combinations.ids.items.size <= result
+
+  proof combinations.items_are_no_more_than_counts(@combinations)
   proof memory.is_limited(@workload(), @combinations.counts)
   @combinations.counts.survivors.size
 }

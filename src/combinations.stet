@@ -41,6 +41,12 @@ pub fn Combinations.new() -> Combinations<Item> {
   Combinations { ids: Ids.new(), counts: LossyCounts.new() }
 }
 
+// Whether an item is only stored while it has a count.
+pub spec fn Combinations.has_no_unused_ids(self) -> Bool {
+  opaque
+  every id, _ in @ids.items { @counts.survivors.has(:single(id)) }
+}
+
 // The items needn't be different, so this gives the count of a pair or a single item too.
 pub fn Combinations.count(self, a: Item, b: Item, c: Item) -> Count {
   group = @group_of(a, b, c) else return @counts.forgotten()
@@ -63,6 +69,7 @@ pub proof fn items_outlast_pairs<Item: Key + Copy + Owned>(kept: Combinations<It
 pub fn Combinations.record(edit self, basket: Set<Item>) {
   claim @counts.sweeps == old @counts.sweeps
   claim @counts.grew_by_at_most(old @counts, groups.groups_among(basket.size))
+  claim if (old self).has_no_unused_ids() { @has_no_unused_ids() }
   claim every a: Item, b: Item, c: Item {
     has_appeared = basket.has(a) and basket.has(b) and basket.has(c)
     @count(a, b, c).follows((old self).count(a, b, c), has_appeared)
@@ -85,6 +92,7 @@ pub fn Combinations.record(edit self, basket: Set<Item>) {
 pub fn Combinations.sweep(edit self) {
   claim @counts.sweeps == old @counts.sweeps + 1
   claim @counts.grew_by_at_most(old @counts, 0) and @counts.seen_since(@counts.sweeps) == 0
+  claim @has_no_unused_ids()
   claim every a: Item, b: Item, c: Item {
     before = (old self).count(a, b, c)
     @count(a, b, c) == if before.at_most() > @counts.sweeps { before } else { @counts.forgotten() }
@@ -95,12 +103,24 @@ pub fn Combinations.sweep(edit self) {
 }
 
 fn Combinations.drop_unused_ids(edit self) {
-  claim identical(@counts, old @counts)
+  claim identical(@counts, old @counts) and @has_no_unused_ids()
   claim every a: Item, b: Item, c: Item { @count(a, b, c) == (old self).count(a, b, c) } by {
     items_survive(old self, a, b, c)
   }
 
   @ids.retain(id => @counts.survivors.has(:single(id)))
+}
+
+// A limit on the counts is also one on the items that are stored.
+pub proof fn items_are_no_more_than_counts<Item: Key + Copy + Owned>(kept: Combinations<Item>) {
+  claim if kept.has_no_unused_ids() {
+    kept.ids.by_item.size <= kept.ids.items.size <= kept.counts.survivors.size
+  }
+
+  if kept.has_no_unused_ids() {
+    pigeonhole(kept.ids.by_item.values(), id => id, kept.ids.items.keys())
+    pigeonhole(kept.ids.items.keys(), id => Group.single(id), kept.counts.survivors.keys())
+  }
 }
 
 // A surviving combination's items have all survived too.

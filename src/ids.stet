@@ -45,10 +45,12 @@ pub fn Ids.assign_all(edit self, items: Set<Item>) -> List<Id> {
   }
 
   claim @extends(old self)
+  claim every id, _ in @items { (old @items).has(id) or result.has(id) }
 
   var assigned = List<Id>()
   for item in items {
     invariant @extends(old self)
+    invariant every id, _ in @items { (old @items).has(id) or assigned.has(id) }
     invariant every other in items { _rest.has(other) or @by_item.has(other) }
     invariant every id: Id {
       assigned.has(id)
