@@ -36,6 +36,30 @@ test "a basket may have 20 items by default" {
   expect counter.survivor_count() == 20 + 190 + 1140
 }
 
+test "a huge basket is judged by its different items, even if the last one decides" {
+  var counter = Counter<Int>.new(0.01, max_basket_size: 3)
+  repeats = List.filled_by(100_000, i => i % 3)
+  expect counter.add(repeats + [3]) fails Oversized { max_basket_size: 3 }
+  expect counter.survivor_count() == 0 and counter.combinations.ids.items.is_empty()
+  counter.add(repeats)
+  expect counter.triple_count(0, 1, 2) == exactly(1)
+}
+
+test "settings and shares from outside are refused just past their ranges" {
+  expect ErrorShare.of(0) is none and ErrorShare.of(1) is none
+  expect ErrorShare.of(0.000000001) is not none and ErrorShare.of(0.999999999) is not none
+  expect Share.of(-0.000000001) is none and Share.of(1.000000001) is none
+  expect Share.of(0) is not none and Share.of(1) is not none
+  expect BasketLimit.of(1) is none and BasketLimit.of(2) is not none
+}
+
+test "a refusal's message names the setting behind it" {
+  expect "{Oversized { max_basket_size: 3 }}"
+    == "the basket has more different items than max_basket_size, which is 3"
+  expect "{ShareTooSmall { share: 0.05, error: 0.1 }}"
+    == "the share 0.050000000 doesn't exceed the error setting, 0.100000000"
+}
+
 test "an empty basket is still a basket" {
   var counter = Counter<Int>.new(0.01)
   counter.add([])
