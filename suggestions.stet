@@ -260,6 +260,4 @@ proof fn range_is_narrow(pair: Count, given_at_most: Int, given: Int) {
 
   spec width = Reliability.of(pair, given_at_most).inner_width()
   claim width * given <= pair.maybe_missed * shares.whole
-
-  prove width * given_at_most <= pair.maybe_missed * shares.whole
 }

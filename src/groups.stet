@@ -76,10 +76,7 @@ pub proof fn more_items_have_more_groups(fewer: Int, more: Int) {
 
   claim groups_among(fewer) <= groups_among(more)
 
-  if fewer < more {
-    more_items_have_more_groups(fewer, more - 1)
-    one_more_item(more - 1)
-  }
+  if fewer < more { more_items_have_more_groups(fewer, more - 1) }
 }
 
 // Counts one appearance of each group in the basket.
@@ -140,7 +137,6 @@ fn record_groups_from(edit counts: LossyCounts<Group>, a: Id, later: [Id]) {
       1 + j + pairs_among(later.size) - pairs_among(later.size - j),
     )
 
-    proof one_more_item(later.size - j - 1)
     counts.record(:pair(a, b))
     record_triples(edit counts, a, b, later[j + 1..])
   }

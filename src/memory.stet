@@ -85,14 +85,14 @@ proof fn survivors_are_few(counts: [Count], sweeps: Int, supply: Int) {
   claim counts.size <= supply * (1 + binary_digits(sweeps))
   claim counts.size <= supply + counts.count(count => count.seen > 1)
 
+  // Whatever has been seen only once has come since the last sweep.
   prove counts.size <= started_since(counts, sweeps) + counts.count(count => count.seen > 1)
-  prove started_since(counts, sweeps) <= seen_since(counts, sweeps)
 
-  recent_supply(counts, sweeps, supply, 1)
   each_doubling_adds_a_window(counts, sweeps, supply, 1, 0)
 }
 
-// Looking back over twice as many windows adds at most one window's supply to the limit.
+// Looking back over twice as many windows adds at most one window's supply to the limit. The
+// counts of the latest `windows` number at most `spent`, plus one for each `windows` appearances.
 proof fn each_doubling_adds_a_window(
   counts: [Count],
   sweeps: Int,
@@ -110,16 +110,11 @@ proof fn each_doubling_adds_a_window(
   start = sweeps + 1 - windows
   if start <= 0 {
     recent_supply(counts, sweeps, supply, windows)
-    prove started_since(counts, start) == counts.size
-    prove sweeps / windows == 0
-    prove counts.size - spent <= supply
   } else {
     recent_supply(counts, sweeps, supply, 2 * windows)
     older_were_seen_more(counts, start - windows, start, windows)
     each_doubling_adds_a_window(counts, sweeps, supply, 2 * windows, spent + supply)
     prove sweeps / (2 * windows) == sweeps / windows / 2
-    prove sweeps / windows > 0
-    prove binary_digits(sweeps / windows) == 1 + binary_digits(sweeps / (2 * windows))
   }
 }
 
@@ -128,10 +123,6 @@ proof fn recent_supply(counts: [Count], sweeps: Int, supply: Int, windows: Int) 
   require are_survivors(counts, sweeps, supply), windows >= 1
 
   claim seen_since(counts, sweeps + 1 - windows) <= supply * windows
-
-  if windows > sweeps {
-    prove seen_since(counts, sweeps + 1 - windows) == seen_since(counts, 0)
-  }
 }
 
 proof fn older_were_seen_more(counts: [Count], from: Int, to: Int, times: Int) {
