@@ -107,6 +107,15 @@ pub fn Counter.add(edit self, basket: [Item]) fails Oversized {
   claim if succeeds { @accepted.baskets == old @accepted.baskets + [basket] }
   claim @error == old @error and @max_basket_size == old @max_basket_size
 
+  // A count that survives has gone up by one if the basket has its items, and is else unchanged.
+  claim if succeeds {
+    every a: Item, b: Item, c: Item {
+      count = @triple_count(a, b, c)
+      has_appeared = basket.has(a) and basket.has(b) and basket.has(c)
+      count.seen == 0 or count.follows((old self).triple_count(a, b, c), has_appeared)
+    }
+  }
+
   @combinations.record(different_items(basket, @max_basket_size))
   @baskets += 1
   @accepted = proof_only(History { baskets: @accepted.baskets + [basket] })
