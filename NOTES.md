@@ -13,7 +13,10 @@
 4. Every combination above the share that I ask for is returned, if that share exceeds the error setting.
 5. An oversized basket is refused whole and changes no counts, and no other basket is refused.
 6. How reliably one item really accompanies another lies within the range that I'm given.
-7. What's too rare to matter is dropped, so a long stream of one-off items doesn't fill my memory.
+7. What's too rare to matter is dropped, so a long stream of one-off items doesn't fill my memory. On any stream, the counts and items that are held stay within the limit in README.md, which grows only with the logarithm of the stream's length.
+8. A reliability's range, and the limit on the items that aren't suggested, are no vaguer than what was forgotten makes them.
+9. The companions that I'm suggested are exactly those whose pair has survived and may be above the share.
+10. No answer is listed twice, and the strongest come first.
 
 ## Other rules
 - An empty basket, or one with a single item, still counts toward the total that shares are taken of. A refused one doesn't.

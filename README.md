@@ -48,17 +48,37 @@ A companion's `reliability` is the share of the given item's baskets that had th
 ## Time and memory
 A basket of 5 items updates 25 counts, and one of 20 updates 1,350. Rare counts are dropped after every 1 / `error` baskets, so a smaller error takes more memory. With an error of 0.001, bench/main.stet counted 20 million baskets of 5 tags in about 20 seconds and 13 MB, and 100,000 baskets of 20 tags in about 8 seconds and 80 MB.
 
+No stream can make a counter hold more than G × W × (1 + D) counts, where:
+- G is the number of counts that the largest accepted basket updates, which `max_basket_size` limits.
+- W is the number of baskets between two sweeps of rare counts: 1 / `error`, rounded up.
+- D is the number of binary digits in the number of sweeps so far, so it goes up by one whenever the stream doubles.
+
+For a million baskets of 5 tags at an error of 0.001, that's 25 × 1,000 × 11, or 275,000. A stream that was made to fill memory reached 187,025 counts and about 17 MB, while the benchmark's is left with about 1,200 after a sweep.
+
 ## What's proved
-These hold for every stream of baskets. The proofs are checked for items of Text, Int, a record and two variants (proved.stet), and other types run the same code.
+These hold for every stream of baskets. Below, the *margin* is `error` × `baskets`.
 - A basket adds exactly one to each of its combinations, and nothing to any other.
-- A true count lies within its bounds, even if it was dropped. The bounds are at most `error` × `baskets` apart.
-- `frequent` answers whenever the share exceeds `error`, and returns every pair and triple that's truly above the share. Whatever it returns is truly above the share less `error`.
+- A true count lies within its bounds, even if it was dropped. The bounds are at most the margin apart.
+- `frequent` answers whenever the share exceeds `error`, and returns every pair and triple that's truly above the share. Whatever it returns has an upper bound above the share, and is truly above the share less `error`.
 - A basket is refused exactly when it's oversized, and then nothing changes.
-- A companion's true reliability lies within its range, and no item that's left out is more reliable than `others_at_most`. That's the share that you asked for, if that share of the item's baskets is at least `error` × `baskets`.
+- `suggest` lists exactly the items whose pair with the given one has survived, and whose range reaches above the share. Each has truly been in a basket with it, and falls short of the share by fewer baskets than the margin, if at all.
+- A companion's true reliability lies within its range. The range is the pair's bounds divided by the given item's upper bound, and rounded outward. Apart from that rounding, it's no wider than the margin divided by the item's true count.
+- No item that's left out is more reliable than `others_at_most`. That's the share that you asked for, if that share of the item's baskets is at least the margin. It's only ever raised to the most that a dropped pair could reach, which apart from rounding is at most the margin divided by the item's true count.
+- `frequent` lists the most seen first, `suggest` lists the highest `at_least` first, and neither lists anything twice.
+- A counter holds at most G × W × (1 + D) counts, and at most G × W of them have been seen only once. It stores no more items than counts.
+
+Where the proofs stop:
+- They're checked for items of Text, Int, a record and two variants (proved.stet). Other types run the same code.
+- The limit on memory is of counts and items between calls, and not of bytes. It leaves out an item's own size, the working space of a call, and the spare room in a Map.
+- They're about calls that return, and don't limit a call's time.
 
 ## What's only tested
-- That one-off items don't pile up in memory. Each sweep is proved to reset the rare counts, but no limit on memory is proved.
-- The order of the answers, and that none is listed twice.
-- That a reliability's range is narrow, and that `suggest` leaves out the items that can't be above the share.
+- That the counts are exactly those of plain lossy counting, and so are often closer than the margin (tests/model.tests).
+- That the limit on memory isn't far too high: some streams reach over a third of it (tests/memory.tests).
+- The default share and basket limit, and what the two failures hold and say.
+- That your own `stet prove` passes, since it proves some of the package's claims again for your item type. test/importer.sh tries a record, a variant and a tuple.
 
-The ranges of a share and of the two settings are checked at run time, unless the compiler can prove them. For a number from outside, `Share.of`, `ErrorShare.of` and `BasketLimit.of` return none if it's out of range.
+The seconds and megabytes above were measured by hand.
+
+## What's checked at run time
+The ranges of a share and of the two settings are checked at run time, unless the compiler can prove them. For a number from outside, `Share.of`, `ErrorShare.of` and `BasketLimit.of` return none if it's out of range. A counter panics rather than overflow, which would take about 2^56 baskets or 2^63 new items.
