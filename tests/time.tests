@@ -1,7 +1,8 @@
-// Checks that a call's time doesn't grow much faster than what it's given and what's held.
+// Checks that a call's time doesn't grow much faster than what it's given and what's held. A test
+// measures CPU time in steps, so these limits don't depend on the machine.
 
 import tasks
-import together { Counter }
+import together { Counter, Oversized }
 
 test "a long item doesn't slow down a suggestion for each other item that's held" {
   var counter = Counter<Text>.new(0.0001)
@@ -9,4 +10,53 @@ test "a long item doesn't slow down a suggestion for each other item that's held
   stack_trace = "x".repeat(1_000_000)
   limits = tasks.Limits { cpu: :total(100ms) }
   expect tasks.isolated(limits, () => counter.suggest(stack_trace)).companions.is_empty()
+}
+
+// What the long item has been in a basket with.
+type Company = never_seen | alone | one_tag | every_tag
+
+// The next basket will bring a sweep.
+fn counter_with(long: Text, company: Company) -> Counter<Text> {
+  var counter = Counter<Text>.new(0.002)
+  for n in 0..499 {
+    counter.add(match company {
+      :alone if n < 2 => [long]
+      :one_tag if n < 2 => [long, "tag-0"]
+      :every_tag => [long, "tag-{n}"]
+      else => ["tag-{n}"]
+    })
+  }
+
+  counter
+}
+
+type Call = add | refuse | counts | frequent | suggest_for_long | suggest_for_tag
+
+fn Call.run(self, edit counter: Counter<Text>, long: Text) {
+  match self {
+    :add => counter.add([long] + List.filled_by(9, n => "tag-{n}"))
+    :refuse => {
+      expect counter.add([long] + List.filled_by(999, n => "tag-{n}")) fails Oversized { .. }
+    }
+    :counts => {
+      _ = counter.item_count(long)
+      _ = counter.pair_count(long, "tag-0")
+      _ = counter.triple_count("tag-0", long, "tag-1")
+    }
+    :frequent => _ = counter.frequent(0.003)
+    :suggest_for_long => _ = counter.suggest(long, 0)
+    :suggest_for_tag => _ = counter.suggest("tag-0", 0)
+  }
+}
+
+test "a call's time is an item's size plus the counts that are held, and never their product" {
+  long = "x".repeat(each(10, 3000, 100_000))
+  counter = counter_with(long, each(Company.all))
+  limits = tasks.Limits { cpu: :total(20us * (long.size / 1000) + 5us * counter.survivor_count()) }
+  for call in Call.all {
+    tasks.isolated(limits, () => {
+      var own = copy counter
+      call.run(edit own, long)
+    })
+  }
 }
