@@ -32,5 +32,8 @@ fn call_all<Item: Key + Copy + Owned>(basket: [Item], error: ErrorShare, share: 
   counter.add(basket)
   _ = counter.frequent(share)
   _ = counter.survivor_count()
-  for item in basket { _ = counter.suggest(item, share) }
+  for item in basket {
+    _ = counter.pair_count(item, item)
+    _ = counter.suggest(item, share)
+  }
 }

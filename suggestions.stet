@@ -143,8 +143,11 @@ fn Counter.companions(self, given: Item, share: Share) -> List<Companion<Item>> 
     }
   }
 
+  // Looking an item up takes as long as reading it, so that's done once, and the rest goes by ids.
+  given_id = @combinations.ids.by_item.get(given) else return []
+
   var companions = List<Companion<Item>>()
-  for item, _ in @combinations.ids.by_item {
+  for _, id in @combinations.ids.by_item {
     invariant companions.all_distinct(found => found.item)
     invariant every found in companions { not _rest.has(found.item) }
     invariant every other: Item {
@@ -159,13 +162,18 @@ fn Counter.companions(self, given: Item, share: Share) -> List<Companion<Item>> 
       }
     }
 
-    if @companion(given, item, share) is some(companion) { companions.push(companion) }
+    if @companion(given_id, id, share) is some(companion) { companions.push(companion) }
   }
 
   companions
 }
 
-fn Counter.companion(self, given: Item, item: Item, share: Share) -> Companion<Item>? {
+fn Counter.companion(self, given_id: Id, id: Id, share: Share) -> Companion<Item>? {
+  proved require @combinations.ids.items.has(given_id) and @combinations.ids.items.has(id)
+
+  spec given = @combinations.ids.items[given_id]
+  spec item = @combinations.ids.items[id]
+
   claim if result is some(found) { found.item == item and @is_true_companion(given, found) }
   claim if result is some(found) { @has_narrow_range(given, found) }
   claim if result is none {
@@ -176,9 +184,9 @@ fn Counter.companion(self, given: Item, item: Item, share: Share) -> Companion<I
 
   claim (result is not none) == @qualifies(given, item, share)
 
-  count = @pair_count(given, item)
-  if item == given or count.seen == 0 { return none }
-  given_at_most = @item_count(given).at_most()
+  count = @combinations.count_by_ids(given_id, id)
+  if id == given_id or count.seen == 0 { return none }
+  given_at_most = @combinations.count_by_ids(given_id, given_id).at_most()
 
   // An item outlasts its pairs, so the range can't go past 1.
   proof combinations.items_outlast_pairs(@combinations)
@@ -195,7 +203,7 @@ fn Counter.companion(self, given: Item, item: Item, share: Share) -> Companion<I
   }
 
   if reliability.at_most <= share { return none }
-  Companion { item, count, reliability }
+  Companion { item: @combinations.ids.items[id], count, reliability }
 }
 
 fn Counter.others_at_most(self, given: Item, share: Share) -> Share {

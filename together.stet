@@ -10,6 +10,7 @@ must only panic explicitly
 import ./src/combinations { Combinations }
 import ./src/groups { groups_among }
 import ./src/history { History, count_different }
+import ./src/ids { Id }
 import ./src/lossy
 import ./src/memory { Workload, binary_digits }
 import ./src/shares

@@ -53,6 +53,14 @@ pub fn Combinations.count(self, a: Item, b: Item, c: Item) -> Count {
   @counts.count(group)
 }
 
+// The count of the pair with these ids, or of one item if they're the same.
+pub fn Combinations.count_by_ids(self, a: Id, b: Id) -> Count {
+  proved require @ids.items.has(a) and @ids.items.has(b)
+  claim result == @count(@ids.items[a], @ids.items[b], @ids.items[b])
+
+  @counts.count(Group.of(a, b, b))
+}
+
 // Returns none if one of the items has been dropped, or was never seen.
 fn Combinations.group_of(self, a: Item, b: Item, c: Item) -> Group? {
   Group.of(try @ids.by_item.get(a), try @ids.by_item.get(b), try @ids.by_item.get(c))
