@@ -182,6 +182,7 @@ fn different_items<Item: Key + Copy>(basket: [Item], limit: BasketLimit) -> Set<
 
 // Bounds on the number of baskets that had the item.
 pub fn Counter.item_count(self, item: Item) -> Count {
+  claim result == @combinations.count(item, item, item)
   claim result.seen <= @accepted.true_count(item, item, item) <= result.at_most()
   claim result.maybe_missed * shares.whole <= @error.units * @baskets
 
@@ -190,6 +191,7 @@ pub fn Counter.item_count(self, item: Item) -> Count {
 
 // Bounds on the number of baskets that had both items.
 pub fn Counter.pair_count(self, a: Item, b: Item) -> Count {
+  claim result == @combinations.count(a, b, b)
   claim result.seen <= @accepted.true_count(a, b, b) <= result.at_most()
   claim result.maybe_missed * shares.whole <= @error.units * @baskets
 
