@@ -108,12 +108,19 @@ pub fn Counter.add(edit self, basket: [Item]) fails Oversized {
   claim if succeeds { @accepted.baskets == old @accepted.baskets + [basket] }
   claim @error == old @error and @max_basket_size == old @max_basket_size
 
-  // A count that survives has gone up by one if the basket has its items, and is else unchanged.
+  // A count goes up by one if the basket has its items, and is else unchanged. It's forgotten
+  // exactly when its upper bound is then no more than the number of sweeps.
   claim if succeeds {
     every a: Item, b: Item, c: Item {
+      before = (old self).triple_count(a, b, c)
       count = @triple_count(a, b, c)
       has_appeared = basket.has(a) and basket.has(b) and basket.has(c)
-      count.seen == 0 or count.follows((old self).triple_count(a, b, c), has_appeared)
+      sweeps = @baskets / shares.baskets_per_miss(@error)
+      if before.at_most() + (if has_appeared { 1 } else { 0 }) > sweeps {
+        count.follows(before, has_appeared)
+      } else {
+        count.seen == 0 and count.maybe_missed == sweeps
+      }
     }
   }
 
@@ -158,6 +165,10 @@ pub fn Counter.add(edit self, basket: [Item]) fails Oversized {
     @combinations.sweep()
     proof memory.sweep_is_accounted_for(@workload(), recorded, @combinations.counts)
   }
+
+  // An importer's proof, for its own item type, is much quicker with these steps.
+  prove @combinations.counts.sweeps == @baskets / shares.baskets_per_miss(@error)
+  proof combinations.rare_counts_are_forgotten(@combinations)
 }
 
 // It stops at the first item too many, so that a huge basket takes no more memory than a full one.

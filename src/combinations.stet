@@ -73,6 +73,14 @@ pub proof fn items_outlast_pairs<Item: Key + Copy + Owned>(kept: Combinations<It
   }
 }
 
+// No count is held unless its upper bound is more than the number of sweeps.
+pub proof fn rare_counts_are_forgotten<Item: Key + Copy + Owned>(kept: Combinations<Item>) {
+  claim every a: Item, b: Item, c: Item {
+    count = kept.count(a, b, c)
+    count.at_most() > kept.counts.sweeps or count == kept.counts.forgotten()
+  }
+}
+
 // Counts one appearance of each combination in the basket.
 pub fn Combinations.record(edit self, basket: Set<Item>) {
   claim @counts.sweeps == old @counts.sweeps
