@@ -1,6 +1,7 @@
 // Tries to fill a counter's memory, with several kinds of stream and at several settings.
 
 import random
+import tasks
 import together { Counter, ErrorShare }
 
 // The error, how many baskets come between two sweeps, and the counts that one basket updates.
@@ -66,4 +67,21 @@ test "a few common items among many rare ones stay within the limit" {
   }
 
   _ = setting.peak(stream)
+}
+
+// The burst takes about 10 MB, and three counts are left in the end.
+fn counter_after_burst() -> Counter<Int> {
+  var counter = Counter<Int>.new(0.01)
+  for number in 0..100 { counter.add(List.filled_by(20, i => number * 20 + i)) }
+  for _ in 0..200 { counter.add([1, 2]) }
+  counter
+}
+
+test "counters whose bursts have passed fit in the memory of one burst and a bit" {
+  survivors = tasks.isolated(tasks.Limits { memory: 30_000_000 }, () => {
+    counters = List.filled_by(6, _ => counter_after_burst())
+    counters.sum(counter => counter.survivor_count())
+  })
+
+  expect survivors == 6 * 3
 }
