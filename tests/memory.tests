@@ -85,3 +85,33 @@ test "counters whose bursts have passed fit in the memory of one burst and a bit
 
   expect survivors == 6 * 3
 }
+
+const memory_limit = 20_000_000
+
+// Feeds in three windows of baskets with new items, each of them `repeats` times in a row. Returns
+// the most counts that were held during the last window.
+fn run_phase(edit counter: Counter<Int>, basket_size: Int, repeats: Int) -> Int {
+  var most = 0
+  for at in 0..1500 {
+    number = counter.baskets - at % repeats
+    counter.add(List.filled_by(basket_size, i => number * 10 + i))
+    if at >= 1000 { most = max(most, counter.survivor_count()) }
+  }
+
+  most
+}
+
+test "the bytes that are held follow the counts of the last window, whatever came before it" {
+  earlier_size = each(1, 4, 8)
+  later_size = each(0, 1, 2, 4)
+  repeats = each(1, 2)
+  tasks.isolated(tasks.Limits { memory: memory_limit }, () => {
+    var counter = Counter<Int>.new(0.002)
+    _ = run_phase(edit counter, earlier_size, repeats)
+    allowed = 20_000 + 1000 * run_phase(edit counter, later_size, repeats)
+
+    // The task is stopped unless all the rest is free. The counter is kept until after that.
+    rest = List.filled(memory_limit - allowed, u8(0))
+    expect rest.size > 0 and counter.baskets == 3000
+  })
+}
