@@ -30,6 +30,7 @@ pub spec fn all_differ<Item: Key + Owned>(found: [Combination<Item>]) -> Bool {
 pub type Combinations<Item: Key + Copy + Owned> {
   pub readonly ids: Ids<Item>,
   pub readonly counts: LossyCounts<Group>,
+  room: Size,  // The most counts that a sweep has found since spare memory was last freed.
 }
   // So that a survivor's items all have ids, none of them is dropped before it is.
   claim groups.items_outlast_groups(@counts)
@@ -38,7 +39,7 @@ pub type Combinations<Item: Key + Copy + Owned> {
   }
 
 pub fn Combinations.new() -> Combinations<Item> {
-  Combinations { ids: Ids.new(), counts: LossyCounts.new() }
+  Combinations { ids: Ids.new(), counts: LossyCounts.new(), room: 0 }
 }
 
 // Whether an item is only stored while it has a count.
@@ -114,8 +115,25 @@ pub fn Combinations.sweep(edit self) {
     @count(a, b, c) == if before.at_most() > @counts.sweeps { before } else { @counts.forgotten() }
   }
 
+  held = @counts.survivors.size
   @counts.sweep()
   @drop_unused_ids()
+  @fit_room_to(held)
+}
+
+// Frees the memory that a burst has left behind. A steady stream would only fill its room again, so
+// that's kept unless most of it has gone unused since the last sweep.
+fn Combinations.fit_room_to(edit self, held: Size) {
+  claim @counts.sweeps == old @counts.sweeps
+  claim @counts.survivors.values() == (old @counts).survivors.values()
+  claim if (old self).has_no_unused_ids() { @has_no_unused_ids() }
+  claim every a: Item, b: Item, c: Item { @count(a, b, c) == (old self).count(a, b, c) }
+
+  @room = max(@room, held)
+  if held >= @room / 4 { return }
+  @counts.shrink_to_fit()
+  @ids.shrink_to_fit()
+  @room = held
 }
 
 fn Combinations.drop_unused_ids(edit self) {

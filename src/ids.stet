@@ -89,3 +89,11 @@ pub fn Ids.retain(edit self, is_needed: pure fn(Id) -> Bool) {
   @by_item.retain((_, id) => is_needed(id))
   @items.retain((id, _) => is_needed(id))
 }
+
+// Frees the room that dropped items have left.
+pub fn Ids.shrink_to_fit(edit self) {
+  claim self == old self
+
+  @by_item.shrink_to_fit()
+  @items.shrink_to_fit()
+}

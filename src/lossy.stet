@@ -76,3 +76,11 @@ pub fn LossyCounts.sweep(edit self) {
   @sweeps += 1
   @survivors.retain((_, count) => count.at_most() > @sweeps)
 }
+
+// Frees the room that dropped keys have left.
+pub fn LossyCounts.shrink_to_fit(edit self) {
+  claim @sweeps == old @sweeps and @survivors == old @survivors
+  claim @survivors.values() == (old @survivors).values()
+
+  @survivors.shrink_to_fit()
+}
