@@ -53,11 +53,13 @@ No stream can make a counter hold more than G × W × (1 + D) counts, where:
 - W is the number of baskets between two sweeps of rare counts: 1 / `error`, rounded up.
 - D is the number of binary digits in the number of sweeps so far, so it goes up by one whenever the stream doubles.
 
-For a million baskets of 5 tags at an error of 0.001, that's 25 × 1,000 × 11, or 275,000. A stream that was made to fill memory reached 187,025 counts and about 17 MB, while the benchmark's is left with about 1,200 after a sweep.
+For a million baskets of 5 tags at an error of 0.001, that's 25 × 1,000 × 11, or 275,000. A stream that was made to fill memory reached 187,025 counts and about 17 MB, while the benchmark's is left with about 1,200 after a sweep. With baskets of 20, such a stream reached 10 million counts and about 700 MB, so lower `max_basket_size` if strangers choose the baskets. The memory that a burst took is freed at the first sweep that finds under a quarter as many counts.
+
+`frequent` goes through all the counts that are held, and `suggest` through all the items, at about 2.5 ms for 200,000. An answer has its own copies of its items, and one item can be in many combinations, so make large items `Frozen`, which shares them.
 
 ## What's proved
 These hold for every stream of baskets. Below, the *margin* is `error` × `baskets`.
-- A basket adds exactly one to each of its combinations, and nothing to any other.
+- A basket adds exactly one to each of its combinations, and nothing to any other. A count is then dropped exactly if its upper bound is no more than the number of sweeps so far, so the counts are those of plain lossy counting.
 - A true count lies within its bounds, even if it was dropped. The bounds are at most the margin apart.
 - `frequent` answers whenever the share exceeds `error`, and returns every pair and triple that's truly above the share. Whatever it returns has an upper bound above the share, and is truly above the share less `error`.
 - A basket is refused exactly when it's oversized, and then nothing changes.
@@ -69,14 +71,15 @@ These hold for every stream of baskets. Below, the *margin* is `error` × `baske
 
 Where the proofs stop:
 - They're checked for items of Text, Int, a record and two variants (proved.stet). Other types run the same code.
-- The limit on memory is of counts and items between calls, and not of bytes. It leaves out an item's own size, the working space of a call, and the spare room in a Map.
+- The limit on memory is of counts and items between calls, and not of bytes. It leaves out an item's own size, a call's working space and answer, and the spare room in a Map.
 - They're about calls that return, and don't limit a call's time.
 
 ## What's only tested
-- That the counts are exactly those of plain lossy counting, and so are often closer than the margin (tests/model.tests).
 - That the limit on memory isn't far too high: some streams reach over a third of it (tests/memory.tests).
+- That memory is freed after a burst: with whole numbers as items, a counter holds no more than 20 KB, plus 1 KB for each count that it has had since the sweep before last (tests/memory.tests).
+- That a long item is only read a few times in a call, however much else is held (tests/time.tests).
 - The default share and basket limit, and what the two failures hold and say.
-- That your own `stet prove` passes, since it proves some of the package's claims again for your item type. test/importer.sh tries a record, a variant and a tuple.
+- That your own `stet prove` passes, since it proves some of the package's claims again for your item type. test/importer.sh tries a record, a variant, a tuple and an optional.
 
 The seconds and megabytes above were measured by hand.
 
