@@ -79,7 +79,7 @@ Where the proofs stop:
 - That memory is freed after a burst: with whole numbers as items, a counter holds no more than 20 KB, plus 1 KB for each count that it has had since the sweep before last (tests/memory.tests).
 - That a long item is only read a few times in a call, however much else is held (tests/time.tests).
 - The default share and basket limit, and what the two failures hold and say.
-- That your own `stet prove` passes, since it proves some of the package's claims again for your item type. test/importer.sh tries a record, a variant, a tuple and an optional.
+- That your own `stet prove` passes, since it proves some of the package's claims again for your item type. The scripts in test/ try a record, a variant, a tuple and an optional.
 
 The seconds and megabytes above were measured by hand.
 

@@ -1,0 +1,38 @@
+#!/bin/sh
+# An importer's own claims rely on those of the package's functions, which are then proved again for
+# its items, without this package's saved proofs. Optional items have taken the longest.
+set -eu
+
+package=$(pwd)
+work=$(mktemp -d)
+trap 'rm -rf "$work"' EXIT
+cd "$work"
+stet new user tool empty
+cd user
+stet add "$package" local/together
+rm -f src/*.tests
+
+cat > src/main.stet <<'END'
+import local/together { Combination, Companion, Counter }
+
+fn common(brands: Counter<Text?>) -> List<Combination<Text?>> {
+  claim fails == (brands.error >= 0.5)
+
+  brands.frequent(0.5)
+}
+
+fn usual(brands: Counter<Text?>, brand: Text?) -> List<Companion<Text?>> {
+  claim every found in result { found.item != brand }
+
+  brands.suggest(brand).companions
+}
+
+fn main() {
+  var brands = Counter<Text?>.new(0.1)
+  for _ in 0..25 { brands.add([none, "acme"]) }
+  Console.print("{common(brands).size} {usual(brands, none).size} {brands.survivor_count()}")
+}
+END
+
+stet prove
+test "$(stet run src/main.stet)" = "1 1 3"
