@@ -35,5 +35,6 @@ fn call_all<Item: Key + Copy + Owned>(basket: [Item], error: ErrorShare, share: 
   for item in basket {
     _ = counter.pair_count(item, item)
     _ = counter.suggest(item, share)
+    _ = counter.suggest_for_pair(basket[0], item, share)
   }
 }

@@ -1,45 +1,55 @@
-// What usually accompanies an item, and how reliably.
+// What usually accompanies one or two given items, and how reliably. Below, those are `a` and `b`,
+// which are the same if there's only one.
 
 part of together
 
-// Bounds on the share of one item's baskets that also had another. Association rules call that
-// share the confidence.
+// Bounds on the share of the given items' baskets that also had another item. Association rules
+// call that share the confidence.
 pub data Reliability { at_least: Share, at_most: Share }
 
-// An item that accompanies a given one. `count` is of the baskets that had both.
+// An item that accompanies the given ones. `count` is of the baskets that had them all.
 pub data Companion<Item: Owned> { item: Item, count: Count, reliability: Reliability }
 
 pub data Suggestions<Item: Owned> {
   companions: List<Companion<Item>>,
-  // No other item is more reliable than this. It's the share that was asked for, unless the given
-  // item is so rare that a more reliable companion may have been dropped.
+  // No other item is more reliable than this. It's the share that was asked for, unless what was
+  // given is so rare that a more reliable companion may have been dropped.
   others_at_most: Share,
 }
 
 // Suggests the items that may be in more than this share of the baskets that had the given one,
 // unless their pair with it has been dropped. The highest `reliability.at_least` comes first.
 pub fn Counter.suggest(self, given: Item, share: Share = 0.5) -> Suggestions<Item> {
-  claim every found in result.companions { @is_true_companion(given, found) }
-  claim every found in result.companions { @has_narrow_range(given, found) }
+  claim identical(result, @suggest_for_pair(given, given, share))
+
+  @suggest_for_pair(given, given, share)
+}
+
+// The same for the baskets that had both items, unless a companion's triple with them has been
+// dropped. The same item twice means that item alone.
+pub fn Counter.suggest_for_pair(self, a: Item, b: Item, share: Share = 0.5) -> Suggestions<Item> {
+  claim every found in result.companions { @is_true_companion(a, b, found) }
+  claim every found in result.companions { @has_narrow_range(a, b, found) }
 
   // It lists just the items that qualify, and none of those is made up or far too unreliable.
-  claim every found in result.companions { @qualifies(given, found.item, share) }
-  claim every found in result.companions { @is_plausible(given, found.item, share) }
+  claim every found in result.companions { @qualifies(a, b, found.item, share) }
+  claim every found in result.companions { @is_plausible(a, b, found.item, share) }
   claim every other: Item {
-    if @qualifies(given, other, share) {
+    if @qualifies(a, b, other, share) {
       any found in result.companions { found.item == other }
     }
   }
 
   // Nothing more reliable than `others_at_most` is left out.
   claim every other: Item {
-    other == given
+    other == a
+      or other == b
       or (any found in result.companions { found.item == other })
-      or @accepted.accompanies_at_most(given, other, result.others_at_most)
+      or @accepted.accompanies_at_most(a, b, other, result.others_at_most)
   }
 
-  claim if @is_beyond_error(given, share) { result.others_at_most == share }
-  claim @is_tight_limit(given, share, result.others_at_most)
+  claim if @is_beyond_error(a, b, share) { result.others_at_most == share }
+  claim @is_tight_limit(a, b, share, result.others_at_most)
 
   // None is listed twice, and the most reliable come first.
   claim result.companions.all_distinct(found => found.item)
@@ -47,7 +57,7 @@ pub fn Counter.suggest(self, given: Item, share: Share = 0.5) -> Suggestions<Ite
     result.companions[i - 1].reliability.at_least >= result.companions[i].reliability.at_least
   }
 
-  var companions = @companions(given, share)
+  var companions = @companions(a, b, share)
   companions.sort_by(companion => -companion.count.seen)
 
   // All the ranges have one divisor, so the most seen are the most reliable.
@@ -57,94 +67,101 @@ pub fn Counter.suggest(self, given: Item, share: Share = 0.5) -> Suggestions<Ite
     shares.rounding_keeps_order(
       companions[i].count.seen,
       companions[i - 1].count.seen,
-      @combinations.count(given, given, given).at_most(),
+      @combinations.count(a, b, b).at_most(),
     )
   }
 
-  Suggestions { companions, others_at_most: @others_at_most(given, share) }
+  Suggestions { companions, others_at_most: @others_at_most(a, b, share) }
 }
 
 // Whether the companion is another item, whose true reliability is within its range.
-spec fn Counter.is_true_companion(self, given: Item, companion: Companion<Item>) -> Bool {
+spec fn Counter.is_true_companion(self, a: Item, b: Item, companion: Companion<Item>) -> Bool {
   opaque
-  companion.item != given
-    and companion.count == @combinations.count(given, companion.item, companion.item)
-    and @accepted.accompanies_at_least(given, companion.item, companion.reliability.at_least)
-    and @accepted.accompanies_at_most(given, companion.item, companion.reliability.at_most)
+  companion.item != a
+    and companion.item != b
+    and companion.count == @combinations.count(a, b, companion.item)
+    and @accepted.accompanies_at_least(a, b, companion.item, companion.reliability.at_least)
+    and @accepted.accompanies_at_most(a, b, companion.item, companion.reliability.at_most)
 }
 
-// Whether the range is the pair's bounds over the item's upper bound, rounded outward. Apart from
-// that rounding, it then spans no more baskets than the error setting allows.
-spec fn Counter.has_narrow_range(self, given: Item, companion: Companion<Item>) -> Bool {
+// Whether the range is the combination's bounds over the given items' upper bound, rounded outward.
+// Apart from that rounding, it then spans no more baskets than the error setting allows.
+spec fn Counter.has_narrow_range(self, a: Item, b: Item, companion: Companion<Item>) -> Bool {
   opaque
   range = companion.reliability
-  given_at_most = @combinations.count(given, given, given).at_most()
+  given_at_most = @combinations.count(a, b, b).at_most()
   shares.is_rounded_down(range.at_least, companion.count.seen, given_at_most)
     and shares.is_rounded_up(range.at_most, companion.count.at_most(), given_at_most)
-    and range.inner_width() * @accepted.true_count(given, given, given) <= @error.units * @baskets
+    and range.inner_width() * @accepted.true_count(a, b, b) <= @error.units * @baskets
 }
 
 // The range's width in a share's units, less the one that rounding may have added at each end.
 spec fn Reliability.inner_width(self) -> Int { @at_most.units - @at_least.units - 2 }
 
-// Whether this share of the item's baskets is at least the error setting's share of all baskets.
-spec fn Counter.is_beyond_error(self, given: Item, share: Share) -> Bool {
-  share.units * @accepted.true_count(given, given, given) >= @error.units * @baskets
+// Whether this share of the given items' baskets is at least the error setting's share of them all.
+spec fn Counter.is_beyond_error(self, a: Item, b: Item, share: Share) -> Bool {
+  share.units * @accepted.true_count(a, b, b) >= @error.units * @baskets
 }
 
-// Whether the limit is the share, or has been raised only as far as a dropped pair could reach.
-// Apart from rounding, that's no more baskets than the error setting allows.
-spec fn Counter.is_tight_limit(self, given: Item, share: Share, limit: Share) -> Bool {
+// Whether the limit is the share, or has been raised only as far as a dropped combination could
+// reach. Apart from rounding, that's no more baskets than the error setting allows.
+spec fn Counter.is_tight_limit(self, a: Item, b: Item, share: Share, limit: Share) -> Bool {
   opaque
-  given_at_most = @combinations.count(given, given, given).at_most()
+  given_at_most = @combinations.count(a, b, b).at_most()
   if limit <= share { return limit == share }
   shares.is_rounded_up(limit, @combinations.counts.sweeps, given_at_most)
-    and (limit.units - 1) * @accepted.true_count(given, given, given) <= @error.units * @baskets
+    and (limit.units - 1) * @accepted.true_count(a, b, b) <= @error.units * @baskets
 }
 
-// Whether it's another item, whose pair with the given one has survived and may be above the share.
-spec fn Counter.qualifies(self, given: Item, other: Item, share: Share) -> Bool {
+// Whether it's another item, whose combination with the given ones has survived and may be above
+// the share.
+spec fn Counter.qualifies(self, a: Item, b: Item, other: Item, share: Share) -> Bool {
   opaque
-  pair = @combinations.count(given, other, other)
-  given_at_most = @combinations.count(given, given, given).at_most()
-  other != given and pair.seen > 0 and pair.at_most() * shares.whole > share.units * given_at_most
+  count = @combinations.count(a, b, other)
+  given_at_most = @combinations.count(a, b, b).at_most()
+  other != a
+    and other != b
+    and count.seen > 0
+    and count.at_most() * shares.whole > share.units * given_at_most
 }
 
-// Whether the two have truly been together, and fall short of the share by fewer baskets than the
+// Whether they have all truly been together, and fall short of the share by fewer baskets than the
 // error setting allows, if at all.
-spec fn Counter.is_plausible(self, given: Item, other: Item, share: Share) -> Bool {
+spec fn Counter.is_plausible(self, a: Item, b: Item, other: Item, share: Share) -> Bool {
   opaque
-  both = @accepted.true_count(given, other, other)
-  shortfall = share.units * @accepted.true_count(given, given, given) - both * shares.whole
+  both = @accepted.true_count(a, b, other)
+  shortfall = share.units * @accepted.true_count(a, b, b) - both * shares.whole
   both > 0 and shortfall < @error.units * @baskets
 }
 
-// Whether `suggest` may leave out this item: it's the given one, was dropped, or is too unreliable.
-spec fn Counter.may_omit(self, given: Item, other: Item, share: Share) -> Bool {
+// Whether this item may be left out: it's a given one, was dropped, or is too unreliable.
+spec fn Counter.may_omit(self, a: Item, b: Item, other: Item, share: Share) -> Bool {
   opaque
-  other == given
-    or @combinations.count(given, other, other).seen == 0
-    or @accepted.accompanies_at_most(given, other, share)
+  other == a
+    or other == b
+    or @combinations.count(a, b, other).seen == 0
+    or @accepted.accompanies_at_most(a, b, other, share)
 }
 
-fn Counter.companions(self, given: Item, share: Share) -> List<Companion<Item>> {
-  claim every found in result { @is_true_companion(given, found) }
-  claim every found in result { @has_narrow_range(given, found) }
-  claim every found in result { @qualifies(given, found.item, share) }
-  claim every found in result { @is_plausible(given, found.item, share) }
+fn Counter.companions(self, a: Item, b: Item, share: Share) -> List<Companion<Item>> {
+  claim every found in result { @is_true_companion(a, b, found) }
+  claim every found in result { @has_narrow_range(a, b, found) }
+  claim every found in result { @qualifies(a, b, found.item, share) }
+  claim every found in result { @is_plausible(a, b, found.item, share) }
   claim result.all_distinct(found => found.item)
   claim every other: Item {
-    @may_omit(given, other, share) or any found in result { found.item == other }
+    @may_omit(a, b, other, share) or any found in result { found.item == other }
   }
 
   claim every other: Item {
-    if @qualifies(given, other, share) {
+    if @qualifies(a, b, other, share) {
       any found in result { found.item == other }
     }
   }
 
   // Looking an item up takes as long as reading it, so that's done once, and the rest goes by ids.
-  given_id = @combinations.ids.by_item.get(given) else return []
+  a_id = @combinations.ids.by_item.get(a) else return []
+  b_id = if b == a { a_id } else { @combinations.ids.by_item.get(b) else return [] }
 
   var companions = List<Companion<Item>>()
   for _, id in @combinations.ids.by_item {
@@ -152,50 +169,48 @@ fn Counter.companions(self, given: Item, share: Share) -> List<Companion<Item>> 
     invariant every found in companions { not _rest.has(found.item) }
     invariant every other: Item {
       _rest.has(other)
-        or @may_omit(given, other, share)
+        or @may_omit(a, b, other, share)
         or any found in companions { found.item == other }
     }
 
     invariant every other: Item {
-      if @qualifies(given, other, share) {
+      if @qualifies(a, b, other, share) {
         _rest.has(other) or any found in companions { found.item == other }
       }
     }
 
-    if @companion(given_id, id, share) is some(companion) { companions.push(companion) }
+    if @companion(a_id, b_id, id, share) is some(companion) { companions.push(companion) }
   }
 
   companions
 }
 
-fn Counter.companion(self, given_id: Id, id: Id, share: Share) -> Companion<Item>? {
-  proved require @combinations.ids.items.has(given_id) and @combinations.ids.items.has(id)
+fn Counter.companion(self, a_id: Id, b_id: Id, id: Id, share: Share) -> Companion<Item>? {
+  proved require @combinations.ids.items.has(a_id) and @combinations.ids.items.has(b_id)
+  proved require @combinations.ids.items.has(id)
 
-  spec given = @combinations.ids.items[given_id]
+  spec a = @combinations.ids.items[a_id]
+  spec b = @combinations.ids.items[b_id]
   spec item = @combinations.ids.items[id]
 
-  claim if result is some(found) { found.item == item and @is_true_companion(given, found) }
-  claim if result is some(found) { @has_narrow_range(given, found) }
-  claim if result is none {
-    @may_omit(given, item, share)
-  } else {
-    @is_plausible(given, item, share)
-  }
+  claim if result is some(found) { found.item == item and @is_true_companion(a, b, found) }
+  claim if result is some(found) { @has_narrow_range(a, b, found) }
+  claim if result is none { @may_omit(a, b, item, share) } else { @is_plausible(a, b, item, share) }
 
-  claim (result is not none) == @qualifies(given, item, share)
+  claim (result is not none) == @qualifies(a, b, item, share)
 
-  count = @combinations.count_by_ids(given_id, id)
-  if id == given_id or count.seen == 0 { return none }
-  given_at_most = @combinations.count_by_ids(given_id, given_id).at_most()
+  count = @combinations.count_by_ids(a_id, b_id, id)
+  if id == a_id or id == b_id or count.seen == 0 { return none }
+  given_at_most = @combinations.count_by_ids(a_id, b_id, b_id).at_most()
 
-  // An item outlasts its pairs, so the range can't go past 1.
-  proof combinations.items_outlast_pairs(@combinations)
+  // The given items outlast their combinations, so the range can't go past 1.
+  proof combinations.parts_outlast_combinations(@combinations)
   reliability = Reliability.of(count, given_at_most)
 
   // The range holds for the true counts, and so does any higher limit.
   proof {
-    with_given = @accepted.true_count(given, given, given)
-    range_holds(count, given_at_most, @accepted.true_count(given, item, item), with_given)
+    with_given = @accepted.true_count(a, b, b)
+    range_holds(count, given_at_most, @accepted.true_count(a, b, item), with_given)
     range_is_narrow(count, given_at_most, with_given)
     prove if reliability.at_most <= share {
       reliability.at_most.units * with_given <= share.units * with_given
@@ -206,66 +221,66 @@ fn Counter.companion(self, given_id: Id, id: Id, share: Share) -> Companion<Item
   Companion { item: @combinations.ids.items[id], count, reliability }
 }
 
-fn Counter.others_at_most(self, given: Item, share: Share) -> Share {
+fn Counter.others_at_most(self, a: Item, b: Item, share: Share) -> Share {
   claim every other: Item {
-    if other != given and @may_omit(given, other, share) {
-      @accepted.accompanies_at_most(given, other, result)
+    if other != a and other != b and @may_omit(a, b, other, share) {
+      @accepted.accompanies_at_most(a, b, other, result)
     }
   }
 
-  claim if @is_beyond_error(given, share) { result == share }
-  claim @is_tight_limit(given, share, result)
+  claim if @is_beyond_error(a, b, share) { result == share }
+  claim @is_tight_limit(a, b, share, result)
 
-  given_at_most = @item_count(given).at_most()
+  given_at_most = @pair_count(a, b).at_most()
   if given_at_most == 0 { return share }
   forgotten = @combinations.counts.forgotten()
   dropped = Reliability.of(forgotten, given_at_most)
 
-  // The range of a forgotten count holds for every pair that was dropped.
+  // The range of a forgotten count holds for every combination that was dropped.
   proof {
-    with_given = @accepted.true_count(given, given, given)
+    with_given = @accepted.true_count(a, b, b)
     prove share.units * with_given <= share.units * given_at_most
     prove every other: Item {
-      if @combinations.count(given, other, other).seen == 0 {
-        @accepted.accompanies_at_most(given, other, dropped.at_most)
+      if @combinations.count(a, b, other).seen == 0 {
+        @accepted.accompanies_at_most(a, b, other, dropped.at_most)
       }
     } by {
-      range_holds(forgotten, given_at_most, @accepted.true_count(given, other, other), with_given)
+      range_holds(forgotten, given_at_most, @accepted.true_count(a, b, other), with_given)
     }
   }
 
   max(share, dropped.at_most)
 }
 
-// Both ends divide by the item's upper bound. That's right for the upper end too, because whatever
-// the item's bound overstates, the pair's bound overstates as well.
-fn Reliability.of(pair: Count, given_at_most: Int) -> Reliability {
-  require pair.at_most() <= given_at_most, given_at_most > 0
+// Both ends divide by the given items' upper bound. That's right for the upper end too, because
+// whatever their bound overstates, the combination's bound overstates as well.
+fn Reliability.of(count: Count, given_at_most: Int) -> Reliability {
+  require count.at_most() <= given_at_most, given_at_most > 0
 
   claim every share: Share {
-    (result.at_most <= share) == (pair.at_most() * shares.whole <= share.units * given_at_most)
+    (result.at_most <= share) == (count.at_most() * shares.whole <= share.units * given_at_most)
   }
 
   Reliability {
-    at_least: shares.rounded_down(pair.seen, given_at_most),
-    at_most: shares.rounded_up(pair.at_most(), given_at_most),
+    at_least: shares.rounded_down(count.seen, given_at_most),
+    at_most: shares.rounded_up(count.at_most(), given_at_most),
   }
 }
 
-// The range covers both / given, for any true counts of a pair and its item that fit their bounds.
-proof fn range_holds(pair: Count, given_at_most: Int, both: Int, given: Int) {
-  require pair.at_most() <= given_at_most, 0 < given_at_most <= Int.max_value()
-  require pair.seen <= both, 0 <= given_at_most - given <= pair.at_most() - both
+// The range covers both / given, for any true counts that fit their bounds.
+proof fn range_holds(count: Count, given_at_most: Int, both: Int, given: Int) {
+  require count.at_most() <= given_at_most, 0 < given_at_most <= Int.max_value()
+  require count.seen <= both, 0 <= given_at_most - given <= count.at_most() - both
 
-  spec range = Reliability.of(pair, given_at_most)
+  spec range = Reliability.of(count, given_at_most)
   claim range.at_least.units * given <= both * shares.whole <= range.at_most.units * given
 }
 
-// The range spans no more of the item's baskets than the pair may have missed.
-proof fn range_is_narrow(pair: Count, given_at_most: Int, given: Int) {
-  require pair.at_most() <= given_at_most, 0 < given_at_most <= Int.max_value()
+// The range spans no more of the given items' baskets than the combination may have missed.
+proof fn range_is_narrow(count: Count, given_at_most: Int, given: Int) {
+  require count.at_most() <= given_at_most, 0 < given_at_most <= Int.max_value()
   require 0 <= given <= given_at_most
 
-  spec width = Reliability.of(pair, given_at_most).inner_width()
-  claim width * given <= pair.maybe_missed * shares.whole
+  spec width = Reliability.of(count, given_at_most).inner_width()
+  claim width * given <= count.maybe_missed * shares.whole
 }

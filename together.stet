@@ -68,10 +68,11 @@ pub type Counter<Item: Key + Copy + Owned> {
     count = @combinations.count(a, b, c)
     count.seen <= @accepted.true_count(a, b, c) <= count.at_most()
   }
-  // A pair's upper bound overstates at least as much as that of either of its items.
-  claim every a: Item, b: Item {
-    @combinations.count(a, b, b).at_most() - @accepted.true_count(a, b, b)
-      >= @combinations.count(a, a, a).at_most() - @accepted.true_count(a, a, a)
+  // A triple's upper bound overstates at least as much as that of a pair in it. With `a` and `b`
+  // the same, that's a pair and one of its items.
+  claim every a: Item, b: Item, c: Item {
+    @combinations.count(a, b, c).at_most() - @accepted.true_count(a, b, c)
+      >= @combinations.count(a, b, b).at_most() - @accepted.true_count(a, b, b)
   }
   // The limit on memory follows from these.
   claim @workload().accounts_for(@combinations.counts)
@@ -142,10 +143,10 @@ pub fn Counter.add(edit self, basket: [Item]) fails Oversized {
       count.seen <= @accepted.true_count(a, b, c) <= count.at_most()
     }
 
-    combinations.items_outlast_pairs(@combinations)
-    prove every a: Item, b: Item {
-      @combinations.count(a, b, b).at_most() - @accepted.true_count(a, b, b)
-        >= @combinations.count(a, a, a).at_most() - @accepted.true_count(a, a, a)
+    combinations.parts_outlast_combinations(@combinations)
+    prove every a: Item, b: Item, c: Item {
+      @combinations.count(a, b, c).at_most() - @accepted.true_count(a, b, c)
+        >= @combinations.count(a, b, b).at_most() - @accepted.true_count(a, b, b)
     }
   }
 

@@ -195,3 +195,49 @@ test "an item that was dropped may have had any companion" {
 test "an empty counter has no suggestions" {
   expect Counter<Int>.new(0.1).suggest(1) == Suggestions { companions: [], others_at_most: 0.5 }
 }
+
+// Every report has x64, and hdr with nvidia always gives black.
+fn crash_reports() -> Counter<Text> {
+  var crashes = Counter<Text>.new(0.01)
+  crashes.add_times(4, ["hdr", "nvidia", "black", "x64"])
+  crashes.add_times(4, ["hdr", "x64"])
+  crashes.add_times(4, ["nvidia", "x64"])
+  crashes.add_times(8, ["x64"])
+  crashes
+}
+
+fn constant_companion(item: Str, seen: Size) -> Companion<Text> {
+  Companion { item, count: exactly(seen), reliability: Reliability { at_least: 1, at_most: 1 } }
+}
+
+test "suggestions for two items are the same in either order, and have neither of them" {
+  (a, b) = each(("hdr", "nvidia"), ("nvidia", "hdr"))
+  suggestions = crash_reports().suggest_for_pair(a, b)
+  expect suggestions.companions.sorted_by(companion => companion.item[..])
+    == [constant_companion("black", 4), constant_companion("x64", 4)]
+  expect suggestions.others_at_most == 0.5
+}
+
+test "the same item twice means that item alone" {
+  crashes = crash_reports()
+  expect crashes.suggest_for_pair("hdr", "hdr") == crashes.suggest("hdr")
+  expect crashes.suggest("hdr").companions == [constant_companion("x64", 8)]
+}
+
+test "suggestions for two items allow for a triple that was forgotten" {
+  var counter = Counter<Text>.new(0.2)
+  counter.add_times(2, ["a", "b"])
+  counter.add_times(3, [])
+  counter.add_times(3, ["a", "b", "c"])
+  companions: List<Companion<Text>> = [
+    Companion {
+      item: "c",
+      count: Count { seen: 3, maybe_missed: 1 },
+      reliability: Reliability { at_least: 0.6, at_most: 0.8 },
+    },
+  ]
+
+  expect counter.suggest_for_pair("a", "b") == Suggestions { companions, others_at_most: 0.5 }
+  expect counter.suggest_for_pair("a", "b", 0.1) == Suggestions { companions, others_at_most: 0.2 }
+  expect counter.suggest_for_pair("a", "z") == Suggestions { companions: [], others_at_most: 1 }
+}

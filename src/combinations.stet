@@ -33,7 +33,7 @@ pub type Combinations<Item: Key + Copy + Owned> {
   room: Size,  // The most counts that a sweep has found since spare memory was last freed.
 }
   // So that a survivor's items all have ids, none of them is dropped before it is.
-  claim groups.items_outlast_groups(@counts)
+  claim groups.parts_outlast_groups(@counts)
   claim every id: Id {
     if @counts.survivors.has(:single(id)) { @ids.items.has(id) }
   }
@@ -54,12 +54,12 @@ pub fn Combinations.count(self, a: Item, b: Item, c: Item) -> Count {
   @counts.count(group)
 }
 
-// The count of the pair with these ids, or of one item if they're the same.
-pub fn Combinations.count_by_ids(self, a: Id, b: Id) -> Count {
-  proved require @ids.items.has(a) and @ids.items.has(b)
-  claim result == @count(@ids.items[a], @ids.items[b], @ids.items[b])
+// The count of the items with these ids, which needn't be different.
+pub fn Combinations.count_by_ids(self, a: Id, b: Id, c: Id) -> Count {
+  proved require @ids.items.has(a) and @ids.items.has(b) and @ids.items.has(c)
+  claim result == @count(@ids.items[a], @ids.items[b], @ids.items[c])
 
-  @counts.count(Group.of(a, b, b))
+  @counts.count(Group.of(a, b, c))
 }
 
 // Returns none if one of the items has been dropped, or was never seen.
@@ -67,10 +67,10 @@ fn Combinations.group_of(self, a: Item, b: Item, c: Item) -> Group? {
   Group.of(try @ids.by_item.get(a), try @ids.by_item.get(b), try @ids.by_item.get(c))
 }
 
-// An item's upper bound is at least that of any pair that it's in.
-pub proof fn items_outlast_pairs<Item: Key + Copy + Owned>(kept: Combinations<Item>) {
-  claim every a: Item, b: Item {
-    kept.counts.sweeps <= kept.count(a, b, b).at_most() <= kept.count(a, a, a).at_most()
+// The upper bound of a pair, or of an item, is at least that of the same with one more item.
+pub proof fn parts_outlast_combinations<Item: Key + Copy + Owned>(kept: Combinations<Item>) {
+  claim every a: Item, b: Item, c: Item {
+    kept.counts.sweeps <= kept.count(a, b, c).at_most() <= kept.count(a, b, b).at_most()
   }
 }
 

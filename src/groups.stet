@@ -35,22 +35,27 @@ pub spec fn Group.is_in(self, basket: [Id]) -> Bool {
   }
 }
 
-// Whether each survivor's ids are in rising order, and have upper bounds at least as high as its.
-pub spec fn items_outlast_groups(counts: LossyCounts<Group>) -> Bool {
+// Whether each survivor's ids are in rising order, and the smaller groups in it have upper bounds
+// at least as high as its.
+pub spec fn parts_outlast_groups(counts: LossyCounts<Group>) -> Bool {
   every group, count in counts.survivors {
     match group {
       :single(_) => true
-      :pair(a, b) => a < b and outlasts(counts, a, count) and outlasts(counts, b, count)
+      :pair(a, b) =>
+        a < b and outlasts(counts, :single(a), count) and outlasts(counts, :single(b), count)
       :triple(a, b, c) => a < b < c
-        and outlasts(counts, a, count)
-        and outlasts(counts, b, count)
-        and outlasts(counts, c, count)
+        and outlasts(counts, :single(a), count)
+        and outlasts(counts, :single(b), count)
+        and outlasts(counts, :single(c), count)
+        and outlasts(counts, :pair(a, b), count)
+        and outlasts(counts, :pair(a, c), count)
+        and outlasts(counts, :pair(b, c), count)
     }
   }
 }
 
-spec fn outlasts(counts: LossyCounts<Group>, id: Id, count: Count) -> Bool {
-  counts.count(:single(id)).at_most() >= count.at_most()
+spec fn outlasts(counts: LossyCounts<Group>, part: Group, count: Count) -> Bool {
+  counts.count(part).at_most() >= count.at_most()
 }
 
 spec fn pairs_among(items: Int) -> Int { items * (items - 1) / 2 }
@@ -82,7 +87,7 @@ pub proof fn more_items_have_more_groups(fewer: Int, more: Int) {
 // Counts one appearance of each group in the basket.
 pub fn record_groups(edit counts: LossyCounts<Group>, basket: [Id]) {
   proved require is_rising(basket)
-  claim if items_outlast_groups(old counts) { items_outlast_groups(counts) }
+  claim if parts_outlast_groups(old counts) { parts_outlast_groups(counts) }
   claim counts.grew_by_at_most(old counts, groups_among(basket.size))
   claim counts.sweeps == old counts.sweeps
   claim every group: Group {

@@ -25,22 +25,24 @@ pub spec fn History.true_count<Item: Key>(self, a: Item, b: Item, c: Item) -> In
   @baskets.count(basket => basket.has(a) and basket.has(b) and basket.has(c))
 }
 
-// Whether `other` is in at least this share of the baskets that have `given`.
+// Whether `other` is in at least this share of the baskets that have both `a` and `b`.
 pub spec fn History.accompanies_at_least<Item: Key>(
   self,
-  given: Item,
+  a: Item,
+  b: Item,
   other: Item,
   share: Share,
 ) -> Bool {
-  @true_count(given, other, other) * shares.whole >= share.units * @true_count(given, given, given)
+  @true_count(a, b, other) * shares.whole >= share.units * @true_count(a, b, b)
 }
 
-// Whether `other` is in at most this share of the baskets that have `given`.
+// Whether `other` is in at most this share of the baskets that have both `a` and `b`.
 pub spec fn History.accompanies_at_most<Item: Key>(
   self,
-  given: Item,
+  a: Item,
+  b: Item,
   other: Item,
   share: Share,
 ) -> Bool {
-  @true_count(given, other, other) * shares.whole <= share.units * @true_count(given, given, given)
+  @true_count(a, b, other) * shares.whole <= share.units * @true_count(a, b, b)
 }

@@ -3,7 +3,7 @@
 // that one which is true but needlessly vague fails too.
 
 import random
-import together { Count, Counter, ErrorShare, Oversized, Share }
+import together { Count, Counter, ErrorShare, Oversized, Share, Suggestions }
 
 // With so few items, generated baskets often overlap.
 type Item = tea | milk | jam | bread | soap | rice
@@ -85,42 +85,57 @@ fn check_frequent(counter: Counter<Item>, baskets: [List<Item>], share: Share) {
   }
 }
 
-fn check_suggestions(counter: Counter<Item>, baskets: [List<Item>], given: Item, share: Share) {
-  suggestions = counter.suggest(given, share)
+fn reported_suggestions(counter: Counter<Item>, given: [Item], share: Share) -> Suggestions<Item> {
+  match given {
+    [a] => {
+      expect counter.suggest_for_pair(a, a, share) == counter.suggest(a, share)
+      counter.suggest(a, share)
+    }
+    [a, b] => {
+      expect counter.suggest_for_pair(b, a, share) == counter.suggest_for_pair(a, b, share)
+      counter.suggest_for_pair(a, b, share)
+    }
+    else => panic("not one or two items")
+  }
+}
+
+fn check_suggestions(counter: Counter<Item>, baskets: [List<Item>], given: [Item], share: Share) {
+  suggestions = reported_suggestions(counter, given, share)
   companions = suggestions.companions
   expect companions.map(companion => -companion.reliability.at_least.units).is_sorted()
-  expect companions.all(companion => companion.item != given)
+  expect companions.all(companion => not given.has(companion.item))
 
-  given_count = true_count(baskets, [given])
-  for other in Item.all.filter(item => item != given) {
-    both = true_count(baskets, [given, other]) * billion
+  given_count = true_count(baskets, given)
+  for other in Item.all.filter(item => not given.has(item)) {
+    both = true_count(baskets, given + [other]) * billion
     match companions.filter(companion => companion.item == other) {
       [] => expect both <= suggestions.others_at_most.units * given_count
       [found] => {
         range = found.reliability
         expect range.at_least.units * given_count <= both <= range.at_most.units * given_count
-        expect range.at_most > share and found.count == counter.pair_count(given, other)
+        expect range.at_most > share and found.count == reported_count(counter, given + [other])
       }
       else => panic("{other} was suggested twice")
     }
   }
 }
 
-fn check_precision(counter: Counter<Item>, baskets: [List<Item>], given: Item, share: Share) {
-  suggestions = counter.suggest(given, share)
-  total = plain_count(baskets, counter.error, [given]).at_most()
+fn check_precision(counter: Counter<Item>, baskets: [List<Item>], given: [Item], share: Share) {
+  suggestions = reported_suggestions(counter, given, share)
+  total = plain_count(baskets, counter.error, given).at_most()
   if total == 0 {
     expect suggestions.companions.is_empty() and suggestions.others_at_most == share
     return
   }
 
-  for other in Item.all.filter(item => item != given) {
-    pair = plain_count(baskets, counter.error, [given, other])
+  for other in Item.all.filter(item => not given.has(item)) {
+    count = plain_count(baskets, counter.error, given + [other])
     found = suggestions.companions.first_where(companion => companion.item == other)
-    expect (found is not none) == (pair.seen > 0 and pair.at_most() * billion > share.units * total)
+    expect (found is not none)
+      == (count.seen > 0 and count.at_most() * billion > share.units * total)
     if found?.reliability is some(range) {
-      expect range.at_least.units == pair.seen * billion / total
-      expect range.at_most.units == (pair.at_most() * billion).ceil_div(total)
+      expect range.at_least.units == count.seen * billion / total
+      expect range.at_most.units == (count.at_most() * billion).ceil_div(total)
     }
   }
 
@@ -144,7 +159,7 @@ fn check_stream(stream: [List<Item>], error: ErrorShare, interval: Int) {
     check_counts(counter, accepted)
     check_frequent(counter, accepted, error + 0.000000001)
     check_frequent(counter, accepted, error * 2)
-    for given in Item.all {
+    for given in small_sets().filter(set => set.size < 3) {
       for share in usual_shares {
         check_suggestions(counter, accepted, given, share)
         check_precision(counter, accepted, given, share)
@@ -154,6 +169,7 @@ fn check_stream(stream: [List<Item>], error: ErrorShare, interval: Int) {
 }
 
 test "answers agree with the true counts after every basket" (stream: List<List<Item>>) {
+  set_time_limit(120s)
   for error in errors { check_stream(stream, error, 1) }
 }
 

@@ -30,7 +30,7 @@ fn counter_with(long: Text, company: Company) -> Counter<Text> {
   counter
 }
 
-type Call = add | refuse | counts | frequent | suggest_for_long | suggest_for_tag
+type Call = add | refuse | counts | frequent | suggest_for_long | suggest_for_tag | suggest_for_pair
 
 fn Call.run(self, edit counter: Counter<Text>, long: Text) {
   match self {
@@ -46,6 +46,10 @@ fn Call.run(self, edit counter: Counter<Text>, long: Text) {
     :frequent => _ = counter.frequent(0.003)
     :suggest_for_long => _ = counter.suggest(long, 0)
     :suggest_for_tag => _ = counter.suggest("tag-0", 0)
+    :suggest_for_pair => {
+      _ = counter.suggest_for_pair(long, "tag-0", 0)
+      _ = counter.suggest_for_pair("tag-0", long, 0)
+    }
   }
 }
 
