@@ -10,6 +10,9 @@ pub type Share = Fraction where 0 <= it <= 1
 // with 1 no share could be asked for.
 pub type ErrorShare = Fraction where 0 < it < 1
 
+// How many times as large one share is as another, so 1 means that they're the same.
+pub type Lift = Fraction where it >= 0
+
 // The `units` of a share of 1.
 pub const whole = 1_000_000_000
 
@@ -29,11 +32,11 @@ pub fn part_of(total: Int, share: Share) -> Int {
   total.mul_div(share.units, whole, :floor) else never
 }
 
-pub spec fn is_rounded_down(share: Share, part: Int, total: Int) -> Bool {
+pub spec fn is_rounded_down(share: Fraction, part: Int, total: Int) -> Bool {
   share.units * total <= part * whole < (share.units + 1) * total
 }
 
-pub spec fn is_rounded_up(share: Share, part: Int, total: Int) -> Bool {
+pub spec fn is_rounded_up(share: Fraction, part: Int, total: Int) -> Bool {
   (share.units - 1) * total < part * whole <= share.units * total
 }
 
