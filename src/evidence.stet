@@ -1,0 +1,54 @@
+// What the counts say about one association, and whether that's enough for it to pass.
+
+import ./lossy { Count }
+import ./ratios { Ratio }
+import ./shares { Lift, Share }
+
+// What an association has to be above.
+pub data Thresholds { share: Share, reliability: Share, lift: Lift }
+
+// An end of a range. The upper one is the most favorable.
+pub type End = lower | upper
+
+// How many of some baskets had something. If their number is uncertain, `out_of` is its upper
+// bound.
+pub data Rate { count: Count, out_of: Int } where count.seen > 0 and out_of > 0
+
+fn Rate.at(self, end: End) -> Ratio {
+  match end {
+    :lower => Ratio { numerator: @count.seen, denominator: @out_of }
+    :upper => Ratio { numerator: @count.at_most(), denominator: @out_of }
+  }
+}
+
+// How many times as high this rate is as the base. That's lowest where the base is highest.
+pub fn Rate.over(self, base: Rate, end: End) -> Ratio {
+  (part, base_part) = match end {
+    :lower => (@count.seen, base.count.at_most())
+    :upper => (@count.at_most(), base.count.seen)
+  }
+
+  Ratio { numerator: i128(part) * base.out_of, denominator: i128(@out_of) * base_part }
+}
+
+pub data Evidence {
+  frequency: Rate,       // The combination, in all the baskets.
+  reliability: Rate,     // The companion, in the given items' baskets.
+  chance: Rate,          // The companion, in all the baskets.
+  alone: (Rate, Rate)?,  // The companion, in each given item's baskets, if there are two of those.
+}
+
+pub fn Evidence.lift(self, end: End) -> Ratio { @reliability.over(@chance, end) }
+
+// Whether it meets all four tests at this end of each range.
+pub fn Evidence.passes(self, thresholds: Thresholds, end: End) -> Bool {
+  lift = Ratio.of(thresholds.lift)
+  @frequency.at(end).is_above(Ratio.of(thresholds.share))
+    and @reliability.at(end).is_above(Ratio.of(thresholds.reliability))
+    and @lift(end).is_above(lift)
+    and match @alone {
+      none => true
+      some((a, b)) =>
+        @reliability.over(a, end).is_above(lift) and @reliability.over(b, end).is_above(lift)
+    }
+}
