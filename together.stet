@@ -3,11 +3,13 @@
 
 pub module
 
-part suggestions
+part associations, suggestions
 
 must only panic explicitly
 
 import ./src/combinations { Combinations }
+import ./src/evidence { Thresholds }
+import ./src/findings { Finding }
 import ./src/groups { groups_among }
 import ./src/history { History, count_different }
 import ./src/ids { Id }
@@ -29,6 +31,9 @@ pub type Share = shares.Share
 
 // A Fraction between 0 and 1, which can't be either of them.
 pub type ErrorShare = shares.ErrorShare
+
+// A Fraction of 0 or more. A lift of 1 is no better than chance, and 2 is twice as good.
+pub type Lift = shares.Lift
 
 // A smaller limit would refuse every basket that has a pair.
 pub type BasketLimit = Int where it >= 2
