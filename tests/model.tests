@@ -3,7 +3,7 @@
 // that one which is true but needlessly vague fails too.
 
 import random
-import together { Count, Counter, ErrorShare, Oversized, Share, Suggestions }
+import together { Association, Count, Counter, ErrorShare, Lift, Oversized, Share, Suggestions }
 
 // With so few items, generated baskets often overlap.
 type Item = tea | milk | jam | bread | soap | rice
@@ -144,8 +144,130 @@ fn check_precision(counter: Counter<Item>, baskets: [List<Item>], given: [Item],
   expect suggestions.others_at_most.units == max(share.units, (forgotten * billion).ceil_div(total))
 }
 
-// Feeds in the stream, and checks every kind of answer after each `interval` baskets.
-fn check_stream(stream: [List<Item>], error: ErrorShare, interval: Int) {
+// A fraction from `low` / `total` to `high` / `total`.
+data Span { low: Int, high: Int, total: Int }
+
+// The ranges that an association is judged by. `alone` has the reliability of each of two items.
+data Spans { frequency: Span, reliability: Span, chance: Span, alone: List<Span> }
+
+fn spans_of(given: [Item], companion: Item, baskets: Int, count: fn([Item]) -> Count) -> Spans {
+  var alone = List<Span>()
+  if given.size == 2 {
+    for item in given {
+      alone.push(span(count([item, companion]), count([item]).at_most()))
+    }
+  }
+
+  all = count(given + [companion])
+  Spans {
+    frequency: span(all, baskets),
+    reliability: span(all, count(given).at_most()),
+    chance: span(count([companion]), baskets),
+    alone,
+  }
+}
+
+fn span(count: Count, total: Int) -> Span { Span { low: count.seen, high: count.at_most(), total } }
+
+data Asked { share: Share, reliability: Share, lift: Lift }
+
+fn Spans.passes(self, asked: Asked, at_best: Bool) -> Bool {
+  part = billion * if at_best { @reliability.high } else { @reliability.low }
+  part > asked.share.units * @frequency.total
+    and part > asked.reliability.units * @reliability.total
+    and ([@chance] + @alone).all(base => {
+      base_part = if at_best { base.low } else { base.high }
+      part * base.total > asked.lift.units * base_part * @reliability.total
+    })
+}
+
+fn check_ranges(found: Association<Item>, plain: Spans, truth: Spans) {
+  Span { low, high, total } = plain.reliability
+  expect found.count == Count { seen: low, maybe_missed: high - low }
+  expect found.reliability.at_least.units == low * billion / total
+  expect found.reliability.at_most.units == (high * billion).ceil_div(total)
+
+  chance = plain.chance
+  expect found.lift.at_least.units == low * chance.total * billion / (total * chance.high)
+  expect found.lift.at_most.units == (high * chance.total * billion).ceil_div(total * chance.low)
+
+  both = truth.reliability.low * billion
+  given = truth.reliability.total
+  expect found.reliability.at_least.units * given <= both <= found.reliability.at_most.units * given
+  expect found.lift.at_least.units * given * truth.chance.low
+    <= both * chance.total
+    <= found.lift.at_most.units * given * truth.chance.low
+}
+
+fn check_associations(counter: Counter<Item>, baskets: [List<Item>]) {
+  plain_counts =
+    Map.of(small_sets(), set => (bits_of(set), plain_count(baskets, counter.error, set)))
+  true_counts = Map.of(small_sets(), set => (bits_of(set), true_count(baskets, set)))
+  for asked in questions(counter.error) {
+    listed = counter.associations(asked.share, asked.reliability, asked.lift)
+    var lowest_lifts = Map<Int, (Int, Int)>()
+    for given in small_sets().filter(set => set.size < 3) {
+      for companion in Item.all.filter(item => not given.has(item)) {
+        plain = spans_of(given, companion, baskets.size, set => plain_counts[bits_of(set)])
+        truth = spans_of(given, companion, baskets.size, set => {
+          Count { seen: true_counts[bits_of(set)], maybe_missed: 0 }
+        })
+
+        place = listed.find_where(found => {
+          found.companion == companion
+            and found.given.size == given.size
+            and given.all(item => found.given.has(item))
+        })
+
+        expect (place is not none) == plain.passes(asked, at_best: true)
+        expect place is not none or not truth.passes(asked, at_best: true)
+        at = place else continue
+        expect listed[at].is_certain == plain.passes(asked, at_best: false)
+        expect not listed[at].is_certain or truth.passes(asked, at_best: false)
+        check_ranges(listed[at], plain, truth)
+        lowest_lifts[at] = (plain.reliability.low, plain.reliability.total * plain.chance.high)
+      }
+    }
+
+    // Nothing else is listed, and the order is by exact values.
+    expect lowest_lifts.size == listed.size
+    for at in 1..listed.size {
+      expect lowest_lifts[at - 1].0 * lowest_lifts[at].1
+        >= lowest_lifts[at].0 * lowest_lifts[at - 1].1
+    }
+  }
+}
+
+fn bits_of(items: [Item]) -> Int { items.sum(item => 1 << Int(item)) }
+
+fn questions(error: ErrorShare) -> List<Asked> {
+  [
+    Asked { share: error + 0.000000001, reliability: 0, lift: 0 },
+    Asked { share: error + 0.000000001, reliability: 0.5, lift: 1 },
+    Asked { share: error + 0.05, reliability: 0.25, lift: 1.25 },
+    Asked { share: error * 2, reliability: 0.75, lift: 0.8 },
+  ]
+}
+
+fn check_other_answers(counter: Counter<Item>, baskets: [List<Item>]) {
+  check_counts(counter, baskets)
+  check_frequent(counter, baskets, counter.error + 0.000000001)
+  check_frequent(counter, baskets, counter.error * 2)
+  for given in small_sets().filter(set => set.size < 3) {
+    for share in usual_shares {
+      check_suggestions(counter, baskets, given, share)
+      check_precision(counter, baskets, given, share)
+    }
+  }
+}
+
+// Feeds in the stream, and checks the answers after each `interval` baskets.
+fn check_stream(
+  stream: [List<Item>],
+  error: ErrorShare,
+  interval: Int,
+  check: fn(Counter<Item>, [List<Item>]) fails together.ShareTooSmall,
+) {
   var counter = Counter<Item>.new(error, max_basket_size), accepted = List<List<Item>>()
   for at, basket in stream {
     if Item.all.count(item => basket.has(item)) > max_basket_size {
@@ -155,26 +277,12 @@ fn check_stream(stream: [List<Item>], error: ErrorShare, interval: Int) {
       accepted.push(basket)
     }
 
-    if at % interval != 0 { continue }
-    check_counts(counter, accepted)
-    check_frequent(counter, accepted, error + 0.000000001)
-    check_frequent(counter, accepted, error * 2)
-    for given in small_sets().filter(set => set.size < 3) {
-      for share in usual_shares {
-        check_suggestions(counter, accepted, given, share)
-        check_precision(counter, accepted, given, share)
-      }
-    }
+    if at % interval == 0 { check(counter, accepted) }
   }
 }
 
-test "answers agree with the true counts after every basket" (stream: List<List<Item>>) {
-  set_time_limit(120s)
-  for error in errors { check_stream(stream, error, 1) }
-}
-
-test "answers agree with the true counts as items go in and out of fashion" {
-  var rng = random.new(each(0..5)), stream = List<List<Item>>()
+fn changing_fashions(seed: Int) -> List<List<Item>> {
+  var rng = random.new(seed), stream = List<List<Item>>()
   for _ in 0..10 {
     rarities = Item.all.map(_ => 1 << rng.below(7))
     for _ in 0..60 {
@@ -182,5 +290,23 @@ test "answers agree with the true counts as items go in and out of fashion" {
     }
   }
 
-  check_stream(stream, each(errors), 7)
+  stream
+}
+
+test "answers agree with the true counts after every basket" (stream: List<List<Item>>) {
+  set_time_limit(120s)
+  for error in errors { check_stream(stream, error, 1, check_other_answers) }
+}
+
+test "answers agree with the true counts as items go in and out of fashion" {
+  check_stream(changing_fashions(each(0..5)), each(errors), 7, check_other_answers)
+}
+
+test "associations agree with the true counts after every basket" (stream: List<List<Item>>) {
+  set_time_limit(120s)
+  for error in errors { check_stream(stream, error, 1, check_associations) }
+}
+
+test "associations agree with the true counts as items go in and out of fashion" {
+  check_stream(changing_fashions(each(0..5)), each(errors), 7, check_associations)
 }

@@ -30,7 +30,15 @@ fn counter_with(long: Text, company: Company) -> Counter<Text> {
   counter
 }
 
-type Call = add | refuse | counts | frequent | suggest_for_long | suggest_for_tag | suggest_for_pair
+type Call =
+  | add
+  | refuse
+  | counts
+  | frequent
+  | suggest_for_long
+  | suggest_for_tag
+  | suggest_for_pair
+  | associations
 
 fn Call.run(self, edit counter: Counter<Text>, long: Text) {
   match self {
@@ -44,6 +52,7 @@ fn Call.run(self, edit counter: Counter<Text>, long: Text) {
       _ = counter.triple_count("tag-0", long, "tag-1")
     }
     :frequent => _ = counter.frequent(0.003)
+    :associations => _ = counter.associations(0.003)
     :suggest_for_long => _ = counter.suggest(long, 0)
     :suggest_for_tag => _ = counter.suggest("tag-0", 0)
     :suggest_for_pair => {
@@ -63,4 +72,21 @@ test "a call's time is an item's size plus the counts that are held, and never t
       call.run(edit own, long)
     })
   }
+}
+
+test "the time to find associations grows little faster than the counts that are held" {
+  var counter = Counter<Int>.new(0.000001)
+  baskets = each(100, 5000)
+  for n in 0..baskets { counter.add([-1, n, baskets + n / 2, 2 * baskets + n % 7]) }
+  limits = tasks.Limits { cpu: :total(10us * counter.survivor_count()) }
+  found = tasks.isolated(limits, () => counter.associations(0.000002, reliability: 0, lift: 0))
+  expect found.size > counter.survivor_count()
+}
+
+test "a long item isn't read for the associations that aren't listed" {
+  var counter = Counter<Text>.new(0.0001)
+  long = "x".repeat(100_000)
+  for n in 0..500 { counter.add([long, "tag-{n}"]) }
+  limits = tasks.Limits { cpu: :total(2us * counter.survivor_count()) }
+  expect tasks.isolated(limits, () => counter.associations(0.001)).is_empty()
 }
