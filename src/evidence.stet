@@ -1,6 +1,7 @@
 // What the counts say about one association, and whether that's enough for it to pass.
 
 import ./lossy { Count }
+import ./measures { Measures, Portion }
 import ./ratios { Ratio }
 import ./shares { Lift, Share }
 
@@ -9,6 +10,15 @@ pub data Thresholds { share: Share, reliability: Share, lift: Lift }
 
 // An end of a range. The upper one is the most favorable.
 pub type End = lower | upper
+
+// One end of the range of count / total.
+pub spec fn End.portion(self, count: Count, total: Int) -> Portion {
+  Portion { part: if self is :lower { count.seen } else { count.at_most() }, total }
+}
+
+pub spec fn End.opposite(self) -> End {
+  if self is :lower { :upper } else { :lower }
+}
 
 // How many of some baskets had something. If their number is uncertain, `out_of` is its upper
 // bound.
@@ -22,7 +32,7 @@ fn Rate.at(self, end: End) -> Ratio {
 }
 
 // How many times as high this rate is as the base. That's lowest where the base is highest.
-pub fn Rate.over(self, base: Rate, end: End) -> Ratio {
+fn Rate.over(self, base: Rate, end: End) -> Ratio {
   (part, base_part) = match end {
     :lower => (@count.seen, base.count.at_most())
     :upper => (@count.at_most(), base.count.seen)
@@ -38,10 +48,30 @@ pub data Evidence {
   alone: (Rate, Rate)?,  // The companion, in each given item's baskets, if there are two of those.
 }
 
-pub fn Evidence.lift(self, end: End) -> Ratio { @reliability.over(@chance, end) }
+pub spec fn Evidence.measures(self, end: End) -> Measures {
+  other_end = end.opposite()
+  Measures {
+    frequency: end.portion(@frequency.count, @frequency.out_of),
+    reliability: end.portion(@reliability.count, @reliability.out_of),
+    chance: other_end.portion(@chance.count, @chance.out_of),
+    alone: if @alone is some((a, b)) {
+      (other_end.portion(a.count, a.out_of), other_end.portion(b.count, b.out_of))
+    } else {
+      none
+    },
+  }
+}
+
+pub fn Evidence.lift(self, end: End) -> Ratio {
+  claim @measures(end).lift() == Portion { part: result.numerator, total: result.denominator }
+
+  @reliability.over(@chance, end)
+}
 
 // Whether it meets all four tests at this end of each range.
 pub fn Evidence.passes(self, thresholds: Thresholds, end: End) -> Bool {
+  claim result == @measures(end).passes(thresholds)
+
   lift = Ratio.of(thresholds.lift)
   @frequency.at(end).is_above(Ratio.of(thresholds.share))
     and @reliability.at(end).is_above(Ratio.of(thresholds.reliability))
