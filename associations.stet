@@ -1,4 +1,5 @@
-// The associations that beat chance.
+// The associations that beat chance. In the claims, the given items are `a` and `b`, which are the
+// same if there's only one, and the companion is `c`.
 
 part of together
 
@@ -13,7 +14,7 @@ pub data Association<Item: Owned> {
   reliability: Reliability,
   lift: LiftRange,
   is_certain: Bool,  // Whether it passes even at the least favorable end of each range.
-}
+} where 1 <= given.size <= 2
 
 // Returns every association that may pass, with the highest lower end of lift first. To pass:
 // 1. Its combination is in more than `share` of the baskets.
@@ -26,17 +27,248 @@ pub fn Counter.associations(
   reliability: Share = 0.5,
   lift: Lift = 1,
 ) -> List<Association<Item>> fails ShareTooSmall {
+  spec asked = Thresholds { share, reliability, lift }
+
+  claim fails == (share <= @error)
+
+  // It lists just those that pass at the most favorable ends, with the ranges that the counts give.
+  claim if succeeds {
+    every found in result { @agrees_with(found, asked) }
+  }
+
+  claim if succeeds {
+    every a: Item, b: Item, c: Item {
+      if @may_pass(a, b, c, asked) {
+        any found in result { found.is_of(a, b, c) }
+      }
+    }
+  }
+
+  // None is listed twice, and the highest lower end of lift comes first, even before it's rounded.
+  claim if succeeds {
+    every j in 0..result.size {
+      every i in 0..j {
+        not result[i].is_of(result[j].a(), result[j].b(), result[j].companion)
+      }
+    }
+  }
+
+  claim if succeeds {
+    every i in 1..result.size { @is_in_order(result[i - 1], result[i]) }
+  }
+
   if share <= @error { fail ShareTooSmall { share, error: @error } }
-  if @baskets == 0 { return [] }
+  if @baskets == 0 {
+    prove every a: Item, b: Item, c: Item { not @may_pass(a, b, c, asked) }
+    return []
+  }
 
   thresholds = Thresholds { share, reliability, lift }
-  findings.find(@combinations.counts, @baskets, thresholds)
-    .map(finding => @association(finding, thresholds))
+  passing = findings.find(@combinations.counts, @baskets, thresholds)
+  listed = passing.map(finding => @association(finding, thresholds))
+
+  prove listed.size == passing.size
+  prove every i in 0..listed.size {
+    @is_named_by(listed[i], passing[i].link) and @agrees_with(listed[i], asked)
+  }
+
+  prove every i in 0..listed.size {
+    @measures_of(listed[i], :lower) == passing[i].evidence.measures(:lower)
+  }
+
+  prove every a: Item, b: Item, c: Item {
+    if @may_pass(a, b, c, asked) {
+      any finding in passing { @link_of(a, b, c) == finding.link }
+    }
+  } by {
+    passing_link_is_held(self, a, b, c, asked)
+  }
+
+  prove every a: Item, b: Item, c: Item {
+    if @may_pass(a, b, c, asked) {
+      any found in listed { found.is_of(a, b, c) }
+    }
+  } by {
+    found_link_is_listed(self, passing, listed, a, b, c)
+  }
+
+  prove every i in 1..listed.size { @is_in_order(listed[i - 1], listed[i]) } by {
+    exact_order_is_enough(self, listed[i - 1], listed[i], asked)
+  }
+
+  listed
+}
+
+spec fn Association.a(self) -> Item { @given[0] }
+spec fn Association.b(self) -> Item { @given[@given.size - 1] }
+
+spec fn Association.is_of<Item: Key + Owned>(self, a: Item, b: Item, c: Item) -> Bool {
+  @companion == c and (@a() == a and @b() == b or @a() == b and @b() == a)
+}
+
+// What the counts say at this end. A share that the reliability is compared with is at its other
+// end.
+spec fn Counter.measures(self, a: Item, b: Item, c: Item, end: End) -> Measures {
+  Measures {
+    frequency: end.portion(@combinations.count(a, b, c), @baskets),
+    reliability: @reliability(a, b, c, end),
+    chance: end.opposite().portion(@combinations.count(c, c, c), @baskets),
+    alone: if a == b {
+      none
+    } else {
+      (@reliability(a, a, c, end.opposite()), @reliability(b, b, c, end.opposite()))
+    },
+  }
+}
+
+spec fn Counter.reliability(self, a: Item, b: Item, c: Item, end: End) -> Portion {
+  end.portion(@combinations.count(a, b, c), @combinations.count(a, b, b).at_most())
+}
+
+spec fn Counter.measures_of(self, found: Association<Item>, end: End) -> Measures {
+  @measures(found.a(), found.b(), found.companion, end)
+}
+
+spec fn Counter.may_pass(self, a: Item, b: Item, c: Item, asked: Thresholds) -> Bool {
+  opaque
+  c != a and c != b and @measures(a, b, c, :upper).passes(asked)
+}
+
+// Whether it may pass, and has the count, the ranges and the mark that the counts give it.
+spec fn Counter.agrees_with(self, found: Association<Item>, asked: Thresholds) -> Bool {
+  opaque
+  lower = @measures_of(found, :lower)
+  upper = @measures_of(found, :upper)
+  found.given.size == (if found.a() == found.b() { 1 } else { 2 })
+    and @may_pass(found.a(), found.b(), found.companion, asked)
+    and found.is_certain == lower.passes(asked)
+    and found.count == @combinations.count(found.a(), found.b(), found.companion)
+    and lower.reliability.rounds_down_to(found.reliability.at_least)
+    and upper.reliability.rounds_up_to(found.reliability.at_most)
+    and lower.lift().rounds_down_to(found.lift.at_least)
+    and upper.lift().rounds_up_to(found.lift.at_most)
+}
+
+spec fn Counter.is_in_order(self, earlier: Association<Item>, later: Association<Item>) -> Bool {
+  opaque
+  @measures_of(later, :lower).lift().is_at_most(@measures_of(earlier, :lower).lift())
+    and later.lift.at_least <= earlier.lift.at_least
+}
+
+// Returns none if one of the items isn't held.
+spec fn Counter.link_of(self, a: Item, b: Item, c: Item) -> Link? {
+  by_item = @combinations.ids.by_item
+  a_id = try by_item.get(a)
+  b_id = try by_item.get(b)
+  Link { a: min(a_id, b_id), b: max(a_id, b_id), companion: try by_item.get(c) }
+}
+
+spec fn Counter.is_named_by(self, found: Association<Item>, link: Link) -> Bool {
+  by_item = @combinations.ids.by_item
+  by_item.get(found.a()) == link.a
+    and by_item.get(found.b()) == link.b
+    and by_item.get(found.companion) == link.companion
+    and link.a <= link.b
+}
+
+// Whatever was dropped is under the share, so an association that may pass is among those searched.
+proof fn passing_link_is_held<Item: Key + Copy + Owned>(
+  counter: Counter<Item>,
+  a: Item,
+  b: Item,
+  c: Item,
+  asked: Thresholds,
+) {
+  require asked.share > counter.error, counter.baskets > 0, counter.may_pass(a, b, c, asked)
+
+  spec counts = counter.combinations.counts
+  claim counter.link_of(a, b, c) is some(link)
+    and link.is_held(counts)
+    and link.evidence(counts, counter.baskets).measures(:upper).passes(asked)
+
+  prove counter.combinations.count(a, b, c).seen > 0
+  order_of_given_is_ignored(counter, a, b, c, asked)
+  if counter.link_of(a, b, c) is some(link) { evidence_agrees(counter, link, :upper) }
+}
+
+proof fn order_of_given_is_ignored<Item: Key + Copy + Owned>(
+  counter: Counter<Item>,
+  a: Item,
+  b: Item,
+  c: Item,
+  asked: Thresholds,
+) {
+  claim counter.measures(a, b, c, :upper).passes(asked)
+    == counter.measures(b, a, c, :upper).passes(asked)
+
+  prove counter.combinations.count(a, b, c) == counter.combinations.count(b, a, c)
+  prove counter.combinations.count(a, b, b) == counter.combinations.count(b, a, a)
+}
+
+proof fn found_link_is_listed<Item: Key + Copy + Owned>(
+  counter: Counter<Item>,
+  passing: [Finding],
+  listed: [Association<Item>],
+  a: Item,
+  b: Item,
+  c: Item,
+) {
+  require listed.size == passing.size
+  require every i in 0..listed.size { counter.is_named_by(listed[i], passing[i].link) }
+  require any finding in passing { counter.link_of(a, b, c) == finding.link }
+
+  claim any found in listed { found.is_of(a, b, c) }
+
+  if passing.find_where(finding => counter.link_of(a, b, c) == finding.link) is some(i) {
+    prove listed[i].is_of(a, b, c)
+  }
+}
+
+proof fn exact_order_is_enough<Item: Key + Copy + Owned>(
+  counter: Counter<Item>,
+  earlier: Association<Item>,
+  later: Association<Item>,
+  asked: Thresholds,
+) {
+  spec high = counter.measures_of(earlier, :lower).lift()
+  spec low = counter.measures_of(later, :lower).lift()
+
+  require counter.agrees_with(earlier, asked),
+    counter.agrees_with(later, asked),
+    low.is_at_most(high)
+
+  claim counter.is_in_order(earlier, later)
+
+  measures.rounding_keeps_order(low, high)
+}
+
+// Going by ids gives the same measures as going by items.
+proof fn evidence_agrees<Item: Key + Copy + Owned>(counter: Counter<Item>, link: Link, end: End) {
+  require link.is_held(counter.combinations.counts), counter.baskets > 0
+
+  spec items = counter.combinations.ids.items
+  claim items.has(link.a) and items.has(link.b) and items.has(link.companion)
+  claim link.evidence(counter.combinations.counts, counter.baskets).measures(end)
+    == counter.measures(items[link.a], items[link.b], items[link.companion], end)
 }
 
 fn Counter.association(self, finding: Finding, thresholds: Thresholds) -> Association<Item> {
+  proved require finding.qualifies(@combinations.counts, @baskets, thresholds)
+  proved require thresholds.share > @error
+
+  claim @is_named_by(result, finding.link) and @agrees_with(result, thresholds)
+  claim @measures_of(result, :lower) == finding.evidence.measures(:lower)
+
   Finding { link, evidence } = finding
   items = @combinations.ids.items
+
+  // The share exceeds the error setting, so the companion was seen in over a billionth of the
+  // baskets.
+  prove @baskets <= shares.whole * evidence.chance.count.seen
+  proof lift_is_reportable(evidence)
+  proof evidence_agrees(self, link, :lower)
+  proof evidence_agrees(self, link, :upper)
+
   Association {
     given: if link.a == link.b { [items[link.a]] } else { [items[link.a], items[link.b]] },
     companion: items[link.companion],

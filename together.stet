@@ -8,12 +8,13 @@ part associations, suggestions
 must only panic explicitly
 
 import ./src/combinations { Combinations }
-import ./src/evidence { Thresholds }
-import ./src/findings { Finding }
+import ./src/evidence { End, Thresholds, lift_is_reportable }
+import ./src/findings { Finding, Link }
 import ./src/groups { groups_among }
 import ./src/history { History, count_different }
 import ./src/ids { Id }
 import ./src/lossy
+import ./src/measures { Measures, Portion }
 import ./src/memory { Workload, binary_digits }
 import ./src/shares
 

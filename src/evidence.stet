@@ -82,3 +82,11 @@ pub fn Evidence.passes(self, thresholds: Thresholds, end: End) -> Bool {
         @reliability.over(a, end).is_above(lift) and @reliability.over(b, end).is_above(lift)
     }
 }
+
+// A lift is at most one over the companion's share of the baskets.
+pub proof fn lift_is_reportable(evidence: Evidence) {
+  require evidence.reliability.count.at_most() <= evidence.reliability.out_of
+  require evidence.chance.out_of <= shares.whole * evidence.chance.count.seen
+
+  claim evidence.lift(:lower).is_reportable() and evidence.lift(:upper).is_reportable()
+}

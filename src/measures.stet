@@ -17,6 +17,14 @@ pub spec fn Portion.is_at_most(self, other: Portion) -> Bool {
   @part * other.total <= other.part * @total
 }
 
+pub spec fn Portion.rounds_down_to(self, rounded: Fraction) -> Bool {
+  shares.is_rounded_down(rounded, @part, @total)
+}
+
+pub spec fn Portion.rounds_up_to(self, rounded: Fraction) -> Bool {
+  shares.is_rounded_up(rounded, @part, @total)
+}
+
 pub spec fn Portion.divided_by(self, base: Portion) -> Portion {
   Portion { part: @part * base.total, total: @total * base.part }
 }
@@ -44,4 +52,10 @@ pub proof fn order_is_transitive(low: Portion, middle: Portion, high: Portion) {
   require low.total >= 0, middle.total > 0, high.total >= 0
 
   claim if low.is_at_most(middle) and middle.is_at_most(high) { low.is_at_most(high) }
+}
+
+pub proof fn rounding_keeps_order(low: Portion, high: Portion) {
+  claim every a: Fraction, b: Fraction {
+    if low.is_at_most(high) and low.rounds_down_to(a) and high.rounds_down_to(b) { a <= b }
+  }
 }
