@@ -31,6 +31,19 @@ pub fn Counter.associations(
 
   claim fails == (share <= @error)
 
+  // Whatever has been forgotten, none that truly passes is left out, and none is misreported.
+  claim if succeeds {
+    every a: Item, b: Item, c: Item {
+      if @accepted.passes(a, b, c, asked) {
+        any found in result { found.is_of(a, b, c) }
+      }
+    }
+  }
+
+  claim if succeeds {
+    every found in result { @is_true_association(found, asked) }
+  }
+
   // It lists just those that pass at the most favorable ends, with the ranges that the counts give.
   claim if succeeds {
     every found in result { @agrees_with(found, asked) }
@@ -58,6 +71,12 @@ pub fn Counter.associations(
   }
 
   if share <= @error { fail ShareTooSmall { share, error: @error } }
+  prove every a: Item, b: Item, c: Item {
+    if @accepted.passes(a, b, c, asked) { @may_pass(a, b, c, asked) }
+  } by {
+    what_truly_passes_may_pass(self, a, b, c, asked)
+  }
+
   if @baskets == 0 {
     prove every a: Item, b: Item, c: Item { not @may_pass(a, b, c, asked) }
     return []
@@ -94,6 +113,10 @@ pub fn Counter.associations(
 
   prove every i in 1..listed.size { @is_in_order(listed[i - 1], listed[i]) } by {
     exact_order_is_enough(self, listed[i - 1], listed[i], asked)
+  }
+
+  prove every found in listed { @is_true_association(found, asked) } by {
+    what_agrees_is_true(self, found, asked)
   }
 
   listed
@@ -149,107 +172,21 @@ spec fn Counter.agrees_with(self, found: Association<Item>, asked: Thresholds) -
     and upper.lift().rounds_up_to(found.lift.at_most)
 }
 
+// Whether the true reliability and lift are in their ranges, and it truly passes if it's certain.
+spec fn Counter.is_true_association(self, found: Association<Item>, asked: Thresholds) -> Bool {
+  opaque
+  truth = @accepted.measures(found.a(), found.b(), found.companion)
+  truth.reliability.is_within(found.reliability.at_least, found.reliability.at_most)
+    and truth.lift().is_within(found.lift.at_least, found.lift.at_most)
+    and if found.is_certain {
+      @accepted.passes(found.a(), found.b(), found.companion, asked)
+    }
+}
+
 spec fn Counter.is_in_order(self, earlier: Association<Item>, later: Association<Item>) -> Bool {
   opaque
   @measures_of(later, :lower).lift().is_at_most(@measures_of(earlier, :lower).lift())
     and later.lift.at_least <= earlier.lift.at_least
-}
-
-// Returns none if one of the items isn't held.
-spec fn Counter.link_of(self, a: Item, b: Item, c: Item) -> Link? {
-  by_item = @combinations.ids.by_item
-  a_id = try by_item.get(a)
-  b_id = try by_item.get(b)
-  Link { a: min(a_id, b_id), b: max(a_id, b_id), companion: try by_item.get(c) }
-}
-
-spec fn Counter.is_named_by(self, found: Association<Item>, link: Link) -> Bool {
-  by_item = @combinations.ids.by_item
-  by_item.get(found.a()) == link.a
-    and by_item.get(found.b()) == link.b
-    and by_item.get(found.companion) == link.companion
-    and link.a <= link.b
-}
-
-// Whatever was dropped is under the share, so an association that may pass is among those searched.
-proof fn passing_link_is_held<Item: Key + Copy + Owned>(
-  counter: Counter<Item>,
-  a: Item,
-  b: Item,
-  c: Item,
-  asked: Thresholds,
-) {
-  require asked.share > counter.error, counter.baskets > 0, counter.may_pass(a, b, c, asked)
-
-  spec counts = counter.combinations.counts
-  claim counter.link_of(a, b, c) is some(link)
-    and link.is_held(counts)
-    and link.evidence(counts, counter.baskets).measures(:upper).passes(asked)
-
-  prove counter.combinations.count(a, b, c).seen > 0
-  order_of_given_is_ignored(counter, a, b, c, asked)
-  if counter.link_of(a, b, c) is some(link) { evidence_agrees(counter, link, :upper) }
-}
-
-proof fn order_of_given_is_ignored<Item: Key + Copy + Owned>(
-  counter: Counter<Item>,
-  a: Item,
-  b: Item,
-  c: Item,
-  asked: Thresholds,
-) {
-  claim counter.measures(a, b, c, :upper).passes(asked)
-    == counter.measures(b, a, c, :upper).passes(asked)
-
-  prove counter.combinations.count(a, b, c) == counter.combinations.count(b, a, c)
-  prove counter.combinations.count(a, b, b) == counter.combinations.count(b, a, a)
-}
-
-proof fn found_link_is_listed<Item: Key + Copy + Owned>(
-  counter: Counter<Item>,
-  passing: [Finding],
-  listed: [Association<Item>],
-  a: Item,
-  b: Item,
-  c: Item,
-) {
-  require listed.size == passing.size
-  require every i in 0..listed.size { counter.is_named_by(listed[i], passing[i].link) }
-  require any finding in passing { counter.link_of(a, b, c) == finding.link }
-
-  claim any found in listed { found.is_of(a, b, c) }
-
-  if passing.find_where(finding => counter.link_of(a, b, c) == finding.link) is some(i) {
-    prove listed[i].is_of(a, b, c)
-  }
-}
-
-proof fn exact_order_is_enough<Item: Key + Copy + Owned>(
-  counter: Counter<Item>,
-  earlier: Association<Item>,
-  later: Association<Item>,
-  asked: Thresholds,
-) {
-  spec high = counter.measures_of(earlier, :lower).lift()
-  spec low = counter.measures_of(later, :lower).lift()
-
-  require counter.agrees_with(earlier, asked),
-    counter.agrees_with(later, asked),
-    low.is_at_most(high)
-
-  claim counter.is_in_order(earlier, later)
-
-  measures.rounding_keeps_order(low, high)
-}
-
-// Going by ids gives the same measures as going by items.
-proof fn evidence_agrees<Item: Key + Copy + Owned>(counter: Counter<Item>, link: Link, end: End) {
-  require link.is_held(counter.combinations.counts), counter.baskets > 0
-
-  spec items = counter.combinations.ids.items
-  claim items.has(link.a) and items.has(link.b) and items.has(link.companion)
-  claim link.evidence(counter.combinations.counts, counter.baskets).measures(end)
-    == counter.measures(items[link.a], items[link.b], items[link.companion], end)
 }
 
 fn Counter.association(self, finding: Finding, thresholds: Thresholds) -> Association<Item> {

@@ -3,12 +3,12 @@
 
 pub module
 
-part associations, suggestions
+part associations, proofs/associations, suggestions
 
 must only panic explicitly
 
 import ./src/combinations { Combinations }
-import ./src/evidence { End, Thresholds, lift_is_reportable }
+import ./src/evidence { End, Thresholds, lift_is_reportable, portion_is_between_ends }
 import ./src/findings { Finding, Link }
 import ./src/groups { groups_among }
 import ./src/history { History, count_different }

@@ -74,6 +74,18 @@ pub proof fn parts_outlast_combinations<Item: Key + Copy + Owned>(kept: Combinat
   }
 }
 
+pub proof fn parts_of_survivors_survive<Item: Key + Copy + Owned>(
+  kept: Combinations<Item>,
+  a: Item,
+  b: Item,
+  c: Item,
+) {
+  require kept.count(a, b, c).seen > 0
+
+  claim kept.count(a, a, c).seen > 0 and kept.count(b, b, c).seen > 0
+  claim kept.count(c, c, c).seen > 0
+}
+
 // No count is held unless its upper bound is more than the number of sweeps.
 pub proof fn rare_counts_are_forgotten<Item: Key + Copy + Owned>(kept: Combinations<Item>) {
   claim every a: Item, b: Item, c: Item {

@@ -90,3 +90,12 @@ pub proof fn lift_is_reportable(evidence: Evidence) {
 
   claim evidence.lift(:lower).is_reportable() and evidence.lift(:upper).is_reportable()
 }
+
+// The upper end holds too, so long as the count's bound overstates as much as the total's does.
+pub proof fn portion_is_between_ends(count: Count, out_of: Int, truth: Portion) {
+  require 0 < count.seen <= truth.part <= truth.total
+  require 0 <= out_of - truth.total <= count.at_most() - truth.part
+
+  claim End.lower.portion(count, out_of).rises_to(truth)
+  claim truth.rises_to(End.upper.portion(count, out_of))
+}

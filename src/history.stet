@@ -1,5 +1,7 @@
 // The whole stream, which a counter doesn't store, and which its answers are proved against.
 
+import ./evidence { Thresholds }
+import ./measures { Measures, Portion }
 import ./shares { Share }
 
 pub spec data History<Item> { baskets: List<List<Item>> }
@@ -45,4 +47,26 @@ pub spec fn History.accompanies_at_most<Item: Key>(
   share: Share,
 ) -> Bool {
   @true_count(a, b, other) * shares.whole <= share.units * @true_count(a, b, b)
+}
+
+// The share of the baskets with both `a` and `b` that had `c` too.
+pub spec fn History.reliability<Item: Key>(self, a: Item, b: Item, c: Item) -> Portion {
+  Portion { part: @true_count(a, b, c), total: @true_count(a, b, b) }
+}
+
+// The true measures of the association with `c` as its companion. If `a` and `b` are the same, it
+// has one given item.
+pub spec fn History.measures<Item: Key>(self, a: Item, b: Item, c: Item) -> Measures {
+  Measures {
+    frequency: Portion { part: @true_count(a, b, c), total: @baskets.size },
+    reliability: @reliability(a, b, c),
+    chance: Portion { part: @true_count(c, c, c), total: @baskets.size },
+    alone: if a == b { none } else { (@reliability(a, a, c), @reliability(b, b, c)) },
+  }
+}
+
+// Whether that is an association, and truly passes.
+pub spec fn History.passes<Item: Key>(self, a: Item, b: Item, c: Item, asked: Thresholds) -> Bool {
+  opaque
+  c != a and c != b and @measures(a, b, c).passes(asked)
 }
