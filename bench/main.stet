@@ -18,6 +18,10 @@ fn main() -> u8 {
   Console.print("add: {tags.baskets} baskets in {fed - start}, {tags.survivor_count()} survivors")
   answers = tags.frequent(0.002).size + tags.suggest("tag-0", 0).companions.size
   Console.print("frequent and suggest: {answers} answers in {Clock.monotonic() - fed}")
+
+  answered = Clock.monotonic()
+  associations = tags.associations(0.002, reliability: 0).size
+  Console.print("associations: {associations} answers in {Clock.monotonic() - answered}")
   0
 }
 

@@ -45,4 +45,11 @@ fn main() {
   }
 
   Console.print("  anything else: at most {percent(suggestions.others_at_most)}")
+
+  Console.print("What's over twice as likely as chance:")
+  for found in crashes.associations(0.02, reliability: 0.6, lift: 2) {
+    items = "{found.given.sorted().join(" + ")} -> {found.companion}"
+    lift = "{F64(found.lift.at_least).to_fixed(1)} to {F64(found.lift.at_most).to_fixed(1)} times"
+    Console.print("  {items}: {lift}{if found.is_certain { "" } else { ", but may not pass" }}")
+  }
 }

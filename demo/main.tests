@@ -16,5 +16,10 @@ test "the demo finds both bugs, and gives ranges for the one that began late" {
       gpu-reset: 89.1% to 90.1%
       freeze: 57.4% to 58.4%
       anything else: at most 50.0%
+    What's over twice as likely as chance:
+      black-screen -> gpu-reset: 13.0 to 13.3 times
+      gpu-reset -> black-screen: 13.0 to 13.3 times
+      low-memory -> freeze: 3.8 to 3.8 times
+      freeze -> low-memory: 3.8 to 3.8 times
     """
 }
