@@ -23,6 +23,7 @@ fn report<Item: Key + Copy + Owned>(basket: [Item]) {
   for _ in 0..25 { counter.add(basket) }
   companions = counter.suggest(basket[0]).companions
   Console.print("{counter.frequent(0.5).size} {companions.size} {counter.survivor_count()}")
+  Console.print("{counter.suggest_for_pair(basket[0], basket[1]).companions.size}")
 }
 
 fn main() {
@@ -33,4 +34,4 @@ fn main() {
 END
 
 stet prove
-test "$(stet run src/main.stet)" = "$(printf '1 1 3\n1 1 3\n1 1 3')"
+test "$(stet run src/main.stet)" = "$(printf '1 1 3\n0\n1 1 3\n0\n1 1 3\n0')"
