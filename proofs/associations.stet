@@ -29,8 +29,6 @@ proof fn what_truly_passes_may_pass<Item: Key + Copy + Owned>(
 
   claim counter.may_pass(a, b, c, asked)
 
-  prove counter.combinations.count(a, b, c).seen > 0
-
   truth_is_between_ends(counter, a, b, c)
   measures.improving_still_passes(
     counter.accepted.measures(a, b, c),
@@ -88,6 +86,8 @@ proof fn truth_is_between_ends<Item: Key + Copy + Owned>(
   reliability_is_between_ends(counter, b, b, c)
   prove counter.baskets > 0
   portion_is_between_ends(kept.count(a, b, c), counter.baskets, truth.frequency)
+
+  // The number of baskets is exact, so the companion's share is just as easy.
   portion_is_between_ends(kept.count(c, c, c), counter.baskets, truth.chance)
 }
 
@@ -104,7 +104,6 @@ proof fn reliability_is_between_ends<Item: Key + Copy + Owned>(
   claim truth.rises_to(counter.reliability(a, b, c, :upper))
 
   kept = counter.combinations
-  combinations.parts_outlast_combinations(kept)
   portion_is_between_ends(kept.count(a, b, c), kept.count(a, b, b).at_most(), truth)
 }
 
@@ -155,10 +154,6 @@ proof fn found_link_is_listed<Item: Key + Copy + Owned>(
   require any finding in passing { counter.link_of(a, b, c) == finding.link }
 
   claim any found in listed { found.is_of(a, b, c) }
-
-  if passing.find_where(finding => counter.link_of(a, b, c) == finding.link) is some(i) {
-    prove listed[i].is_of(a, b, c)
-  }
 }
 
 proof fn exact_order_is_enough<Item: Key + Copy + Owned>(

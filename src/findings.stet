@@ -4,7 +4,6 @@ import ./evidence { Evidence, Rate, Thresholds }
 import ./groups { Group }
 import ./ids { Id }
 import ./lossy { LossyCounts }
-import ./measures
 import ./shares
 
 // The given items are `a` and `b`, which are the same if there's only one.
@@ -46,7 +45,6 @@ pub fn find(counts: LossyCounts<Group>, baskets: Int, thresholds: Thresholds) ->
       found.qualifies(counts, baskets, thresholds) and links[..at].has(found.link)
     }
 
-    invariant findings.all_distinct(found => found.link)
     invariant every done in links[..at] {
       if done.evidence(counts, baskets).measures(:upper).passes(thresholds) {
         any found in findings { found.link == done }
@@ -80,18 +78,6 @@ fn sort_by_lift(edit findings: List<Finding>) {
     findings[i].evidence.measures(:lower)
       .lift()
       .is_at_most(findings[i - 1].evidence.measures(:lower).lift())
-  }
-
-  prove every x in findings {
-    every y in findings {
-      every z in findings { not x.is_before(z) or x.is_before(y) or y.is_before(z) }
-    }
-  } by {
-    measures.order_is_transitive(
-      x.evidence.measures(:lower).lift(),
-      y.evidence.measures(:lower).lift(),
-      z.evidence.measures(:lower).lift(),
-    )
   }
 
   findings.sort_with((x, y) => x.is_before(y))

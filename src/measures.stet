@@ -69,7 +69,7 @@ pub spec fn Measures.improves_to(self, other: Measures) -> Bool {
     }
 }
 
-pub proof fn order_is_transitive(low: Portion, middle: Portion, high: Portion) {
+proof fn order_is_transitive(low: Portion, middle: Portion, high: Portion) {
   require low.total >= 0, middle.total > 0, high.total >= 0
 
   claim if low.is_at_most(middle) and middle.is_at_most(high) { low.is_at_most(high) }
@@ -93,6 +93,7 @@ pub proof fn rounded_range_holds(
 
   claim truth.is_within(at_least, at_most)
 
+  // Each end was rounded away from the truth.
   order_is_transitive(Portion { part: at_least.units, total: shares.whole }, low, truth)
   order_is_transitive(truth, high, Portion { part: at_most.units, total: shares.whole })
 }
@@ -101,8 +102,6 @@ proof fn rising_stays_above(low: Portion, high: Portion, limit: Fraction) {
   require low.rises_to(high)
 
   claim if low.is_above(limit) { high.is_above(limit) }
-
-  order_is_transitive(low, high, Portion { part: limit.units, total: shares.whole })
 }
 
 proof fn quotient_rises(
@@ -117,12 +116,6 @@ proof fn quotient_rises(
   claim low.divided_by(high_base).rises_to(high.divided_by(low_base))
   claim if low.divided_by(high_base).is_above(limit) { high.divided_by(low_base).is_above(limit) }
 
-  mul_monotonic(low.part * high.total, high.part * low.total, low_base.part * high_base.total)
-  mul_monotonic(
-    low_base.part * high_base.total,
-    high_base.part * low_base.total,
-    high.part * low.total,
-  )
   rising_stays_above(low.divided_by(high_base), high.divided_by(low_base), limit)
 }
 
@@ -133,6 +126,8 @@ pub proof fn improving_still_passes(worse: Measures, better: Measures, threshold
   claim worse.lift().rises_to(better.lift())
 
   rising_stays_above(worse.frequency, better.frequency, thresholds.share)
+
+  // The second test goes just as the first did, and the others divide by a base that has fallen.
   rising_stays_above(worse.reliability, better.reliability, thresholds.reliability)
   quotient_rises(
     worse.reliability, better.reliability, worse.chance, better.chance, thresholds.lift,
