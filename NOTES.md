@@ -1,7 +1,7 @@
 # Notes
 
 ## Open questions about the spec
-None.
+- **Should the default lift be a little over 1?** The fourth test is meant to keep out a real finding that's padded with a common item. At a lift of 1, an unrelated item that raises the reliability by luck, however slightly, still passes, and can be marked certain. The default is 1, as asked, and README.md shows 1.1.
 
 ## Rules that must always hold
 1. A basket counts at most once toward a combination, however its items are ordered or repeated.

@@ -27,6 +27,31 @@ fn main() {
 }
 ```
 
+Items that are in nearly every basket are frequent with everything, and drown the real findings. To see past them, ask for the associations that beat chance:
+
+```stet
+import local/together { Counter }
+
+fn main() {
+  var crashes = Counter<Text>.new(error: 0.01)
+  for _ in 0..4 {
+    crashes.add(["hdr", "nvidia", "black", "x64"])
+    crashes.add(["hdr", "x64"])
+    crashes.add(["nvidia", "x64"])
+    crashes.add(["x64"])
+    crashes.add(["x64"])
+  }
+
+  // Prints: hdr + nvidia -> black: lift 5 to 5, certain
+  // Then come black -> hdr and black -> nvidia, with lift 2.5. Nothing has x64 in it.
+  for found in crashes.associations(0.1, lift: 1.1) {
+    items = "{found.given.sorted().join(" + ")} -> {found.companion}"
+    mark = if found.is_certain { "certain" } else { "possible" }
+    Console.print("{items}: lift {F64(found.lift.at_least)} to {F64(found.lift.at_most)}, {mark}")
+  }
+}
+```
+
 demo/main.stet has a longer stream, in which things are forgotten. Build it with `stet build demo/main.stet -o tmp/demo`, and run `tmp/demo`.
 
 ## Calls
@@ -38,12 +63,25 @@ An item can be of any type that a Map could keep as its key: text, whole numbers
 | `add(basket)` | Counts a list of items, ignoring their order and repeats. It fails with `Oversized` if there are more than `max_basket_size` different ones. |
 | `frequent(share)` | Lists the pairs and triples that may be in more than that share of the baskets, most seen first. It fails with `ShareTooSmall` unless the share exceeds `error`. |
 | `suggest(item, share)` | Lists the surviving `companions` that may be in more than that share of the item's baskets, most reliable first. The share may be left out, and is then 0.5. |
+| `suggest_for_pair(a, b, share)` | The same, for the baskets that had both items. Neither of them is suggested, and the same item twice means that item alone. |
+| `associations(share, reliability, lift)` | Lists the associations that may pass the four tests below, highest lower end of lift first. The last two may be left out, and are then 0.5 and 1. It fails with `ShareTooSmall` unless the share exceeds `error`. |
 | `item_count(a)`, `pair_count(a, b)`, `triple_count(a, b, c)` | Returns the `Count` of any items, even ones that were dropped or never seen. |
 | `baskets`, `survivor_count()` | How many baskets were accepted, and how many counts are held in memory. |
 
 A `Count` has the appearances that were `seen`, and how many earlier ones were `maybe_missed`. The true count is from `seen` to `at_most()`, which is their sum.
 
 A companion's `reliability` is the share of the given item's baskets that had the companion too, from `at_least` to `at_most`. A rare item gets wide ranges, and its companions may have been dropped, so `suggest` also returns `others_at_most`: no item that it left out is more reliable than that.
+
+## Associations
+An `Association` has one or two `given` items and a `companion`, all different, and the `count` of the baskets that had them all. Its `reliability` is the share of the given items' baskets that had the companion too. Its `lift` is that divided by the companion's share of all baskets, so 1 is no better than chance. It passes if:
+1. Its combination is in more than `share` of all baskets.
+2. Its reliability is above the one that you asked for.
+3. Its lift is above the one that you asked for, which is an exact decimal of 0 or more, with up to nine places.
+4. With two given items, its reliability is above the asked lift times the reliability of each of them alone.
+
+Reliability and lift are ranges, from `at_least` to `at_most`. An association is listed if it passes with each range at its most favorable end, and `is_certain` if it also passes at the least favorable ends. A tie isn't above.
+
+`is_certain` is about the baskets that you added, and doesn't rule out luck. At a lift of 1, any edge passes, so an unrelated item can still pad a real finding. In 300,000 made-up crash reports with one real cause, a lift of 1 listed 120 associations, with that cause first, and a lift of 1.1 listed 5.
 
 ## Time and memory
 A basket of 5 items updates 25 counts, and one of 20 updates 1,350. Rare counts are dropped after every 1 / `error` baskets, so a smaller error takes more memory. With an error of 0.001, bench/main.stet counted 20 million baskets of 5 tags in about 20 seconds and 13 MB, and 100,000 baskets of 20 tags in about 8 seconds and 80 MB.
@@ -55,7 +93,7 @@ No stream can make a counter hold more than G × W × (1 + D) counts, where:
 
 For a million baskets of 5 tags at an error of 0.001, that's 25 × 1,000 × 11, or 275,000. A stream that was made to fill memory reached 187,025 counts and about 17 MB, while the benchmark's is left with about 1,200 after a sweep. With baskets of 20, such a stream reached 10 million counts and about 700 MB, so lower `max_basket_size` if strangers choose the baskets. The memory that a burst took is freed at the first sweep that finds under a quarter as many counts.
 
-`frequent` goes through all the counts that are held, and `suggest` through all the items, at about 2.5 ms for 200,000. An answer has its own copies of its items, and one item can be in many combinations, so make large items `Frozen`, which shares them.
+`frequent` goes through all the counts that are held, and `suggest` through all the items, at about 2.5 ms for 200,000. `associations` goes through all the counts once, and sorts what it lists. With 1.3 million counts, all above the share, it took 0.4 seconds to list nothing. Listing 3 to 4 million associations took 2 to 5 seconds and about 1 GB. An answer has its own copies of its items, and one item can be in many combinations, so make large items `Frozen`, which shares them.
 
 ## What's proved
 These hold for every stream of baskets. Below, the *margin* is `error` × `baskets`.
@@ -67,6 +105,10 @@ These hold for every stream of baskets. Below, the *margin* is `error` × `baske
 - A companion's true reliability lies within its range. The range is the pair's bounds divided by the given item's upper bound, and rounded outward. Apart from that rounding, it's no wider than the margin divided by the item's true count.
 - No item that's left out is more reliable than `others_at_most`. That's the share that you asked for, if that share of the item's baskets is at least the margin. It's only ever raised to the most that a dropped pair could reach, which apart from rounding is at most the margin divided by the item's true count.
 - `frequent` lists the most seen first, `suggest` lists the highest `at_least` first, and neither lists anything twice.
+- All that's said here of `suggest` holds for `suggest_for_pair`, with the given pair in place of the item, and triples in place of pairs. Neither given item is listed, and the same item twice gives just what `suggest` does.
+- `associations` answers whenever the share exceeds `error`. It lists every association that truly passes, and every one that it marks certain truly passes.
+- An association's true reliability and true lift lie within its ranges. Its reliability is its combination's bounds divided by the given items' upper bound. Its lift runs from the lower reliability over the companion's highest possible share, to the upper over its lowest. Both are rounded outward, and nothing else is rounded.
+- An association is listed exactly when it passes at the most favorable ends, and is certain exactly when it also passes at the least favorable. None is listed twice, and the highest lower end of lift comes first, both before and after rounding.
 - A counter holds at most G × W × (1 + D) counts, and at most G × W of them have been seen only once. It stores no more items than counts.
 
 Where the proofs stop:
@@ -78,10 +120,11 @@ Where the proofs stop:
 - That the limit on memory isn't far too high: some streams reach over a third of it (tests/memory.tests).
 - That memory is freed after a burst: with whole numbers as items, a counter holds no more than 20 KB, plus 1 KB for each count that it has had since the sweep before last (tests/memory.tests).
 - That a long item is only read a few times in a call, however much else is held (tests/time.tests).
-- The default share and basket limit, and what the two failures hold and say.
-- That your own `stet prove` passes, since it proves some of the package's claims again for your item type. The scripts in test/ try a record, a variant, a tuple and an optional.
+- That the time to find associations grows little faster than the counts that are held (tests/time.tests).
+- The default share, reliability, lift and basket limit, and what the two failures hold and say.
+- That your own `stet prove` passes, since it proves some of the package's claims again for your item type. The scripts in test/ try a record, a variant, a tuple and an optional. slow/importer_associations.sh does the same for `associations`, and isn't part of the gate.
 
 The seconds and megabytes above were measured by hand.
 
 ## What's checked at run time
-The ranges of a share and of the two settings are checked at run time, unless the compiler can prove them. For a number from outside, `Share.of`, `ErrorShare.of` and `BasketLimit.of` return none if it's out of range. A counter panics rather than overflow, which would take about 2^56 baskets or 2^63 new items.
+The ranges of a share, of a lift and of the two settings are checked at run time, unless the compiler can prove them. For a number from outside, `Share.of`, `Lift.of`, `ErrorShare.of` and `BasketLimit.of` return none if it's out of range. A counter panics rather than overflow, which would take about 2^56 baskets or 2^63 new items.
