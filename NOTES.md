@@ -1,7 +1,7 @@
 # Notes
 
 ## Open questions about the spec
-- **Should the default lift be a little over 1?** The fourth test is meant to keep out a real finding that's padded with a common item. At a lift of 1, an unrelated item that raises the reliability by luck, however slightly, still passes, and can be marked certain. The default is 1, as asked, and README.md shows 1.1.
+- **Should a counter that has run for long be able to get a finer setting later on?** What's forgotten can't be brought back, so lowering the setting is refused where it would break rules 3, 4 or 7. Before the first sweep, any setting can be had. After a thousand sweeps, it can go down by about a thousandth at most, and a large raise can't be undone. So start too fine, and raise it. A counter could instead stop dropping counts until the stream has grown into the finer setting. But it would have to go by the old one until then, and would hold every one-off item meanwhile, which rule 7 forbids.
 
 ## Rules that must always hold
 1. A basket counts at most once toward a combination, however its items are ordered or repeated.
@@ -20,8 +20,17 @@
 14. An association's true reliability and true lift lie within the ranges that I'm given, whatever has been forgotten.
 15. An association is listed exactly when it meets all four tests with each range at its most favorable end, and is certain exactly when it also meets them at the least favorable ends.
 16. The time that it takes to find associations doesn't grow with the square of what's held.
+17. A change of setting never alters the number of baskets, the basket limit, or a count that's still held.
+18. A change that fails leaves the counter as it was.
+19. Raising the setting always succeeds, and takes effect at once. It takes about as long as one sweep, however far the setting moves. Naming the current setting succeeds, and changes nothing.
+20. Being able to change the setting makes no difference to the answers or the speed of a counter that keeps its own.
 
 ## Other rules
+- The *interval* is 1 divided by the current setting, rounded up. Rare counts are dropped whenever the number of baskets reaches a multiple of it, counting from the start of the stream, and when the setting is raised. A count is rare if its upper bound is no more than the baskets divided by the interval, rounded down. Whatever isn't held then has a count from 0 to that number.
+- That upper bound never falls, since rule 2 would break. So just after the setting has been lowered, it can be one more than that number, even if the setting is raised again.
+- Lowering the setting drops nothing. It's refused if that upper bound is more than the new setting's share of the baskets (rules 3 and 4), even if no count was really dropped.
+- Lowering puts off the next sweep, so it's also refused if any sweep so far came more than one new interval before the new setting would have made it (rule 7).
+- The default lift is 1.1, since at 1 an unrelated item can pad a real finding by luck.
 - A share that doesn't exceed the error setting is refused, for frequent combinations and for associations, since the answer could lack some and look complete.
 - A basket is oversized if it has more different items than a setting allows, which is 20 by default. Repeats of an item don't count toward it.
 - A tie isn't "above". A combination that's known to be in exactly the requested share isn't returned.
