@@ -44,7 +44,7 @@ fn main() {
 
   // Prints: hdr + nvidia -> black: lift 5 to 5, certain
   // Then come black -> hdr and black -> nvidia, with lift 2.5. Nothing has x64 in it.
-  for found in crashes.associations(0.1, lift: 1.1) {
+  for found in crashes.associations(0.1) {
     items = "{found.given.sorted().join(" + ")} -> {found.companion}"
     mark = if found.is_certain { "certain" } else { "possible" }
     Console.print("{items}: lift {F64(found.lift.at_least)} to {F64(found.lift.at_most)}, {mark}")
@@ -64,7 +64,7 @@ An item can be of any type that a Map could keep as its key: text, whole numbers
 | `frequent(share)` | Lists the pairs and triples that may be in more than that share of the baskets, most seen first. It fails with `ShareTooSmall` unless the share exceeds `error`. |
 | `suggest(item, share)` | Lists the surviving `companions` that may be in more than that share of the item's baskets, most reliable first. The share may be left out, and is then 0.5. |
 | `suggest_for_pair(a, b, share)` | The same, for the baskets that had both items. Neither of them is suggested, and the same item twice means that item alone. |
-| `associations(share, reliability, lift)` | Lists the associations that may pass the four tests below, highest lower end of lift first. The last two may be left out, and are then 0.5 and 1. It fails with `ShareTooSmall` unless the share exceeds `error`. |
+| `associations(share, reliability, lift)` | Lists the associations that may pass the four tests below, highest lower end of lift first. The last two may be left out, and are then 0.5 and 1.1. It fails with `ShareTooSmall` unless the share exceeds `error`. |
 | `item_count(a)`, `pair_count(a, b)`, `triple_count(a, b, c)` | Returns the `Count` of any items, even ones that were dropped or never seen. |
 | `baskets`, `survivor_count()` | How many baskets were accepted, and how many counts are held in memory. |
 
@@ -81,7 +81,7 @@ An `Association` has one or two `given` items and a `companion`, all different, 
 
 Reliability and lift are ranges, from `at_least` to `at_most`. An association is listed if it passes with each range at its most favorable end, and `is_certain` if it also passes at the least favorable ends. A tie isn't above.
 
-`is_certain` is about the baskets that you added, and doesn't rule out luck. At a lift of 1, any edge passes, so an unrelated item can still pad a real finding. In 300,000 made-up crash reports with one real cause, a lift of 1 listed 120 associations, with that cause first, and a lift of 1.1 listed 5.
+`is_certain` is about the baskets that you added, and doesn't rule out luck. If you name a lift of 1, any edge passes, so an unrelated item can pad a real finding. In 300,000 made-up crash reports with one real cause, a lift of 1 listed 120 associations, with that cause first, and the default of 1.1 listed 5.
 
 ## Time and memory
 A basket of 5 items updates 25 counts, and one of 20 updates 1,350. Rare counts are dropped after every 1 / `error` baskets, so a smaller error takes more memory. With an error of 0.001, bench/main.stet counted 20 million baskets of 5 tags in about 20 seconds and 13 MB, and 100,000 baskets of 20 tags in about 8 seconds and 80 MB.

@@ -25,7 +25,7 @@ pub fn Counter.associations(
   self,
   share: Share,
   reliability: Share = 0.5,
-  lift: Lift = 1,
+  lift: Lift = 1.1,
 ) -> List<Association<Item>> fails ShareTooSmall {
   spec asked = Thresholds { share, reliability, lift }
 

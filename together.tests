@@ -280,6 +280,30 @@ test "the lift that's asked for has to be beaten, against chance and against eac
   expect crashes.associations(0.1, lift: 2.5).is_empty()
 }
 
+test "the lift to beat is 1.1, unless another is named" {
+  var counter = Counter<Text>.new(0.01)
+  counter.add_times(10, ["a", "b"])
+  counter.add([])
+  expect counter.associations(0.1).is_empty()
+  expect lines(counter.associations(0.1, lift: each(1, 1.099999999))) == [
+    "a -> b: count 10, reliability 1, lift 1.1, certain",
+    "b -> a: count 10, reliability 1, lift 1.1, certain",
+  ]
+
+  counter.add([])
+  expect lines(counter.associations(0.1)) == [
+    "a -> b: count 10, reliability 1, lift 1.2, certain",
+    "b -> a: count 10, reliability 1, lift 1.2, certain",
+  ]
+}
+
+test "a lift that's just over 1.1 passes by default" {
+  var counter = Counter<Text>.new(0.0001)
+  counter.add_times(999, ["a", "b"])
+  counter.add_times(100, [])
+  expect counter.associations(0.1).size == 2
+}
+
 test "a pair makes two associations, and a triple makes three" {
   found = crash_reports().associations(0.1, reliability: 0, lift: 0)
   expect found.size == 24 and found.count(association => association.given.size == 1) == 12

@@ -20,7 +20,7 @@ fn main() -> u8 {
   Console.print("frequent and suggest: {answers} answers in {Clock.monotonic() - fed}")
 
   answered = Clock.monotonic()
-  associations = tags.associations(0.002, reliability: 0).size
+  associations = tags.associations(0.002, reliability: 0, lift: 1).size
   Console.print("associations: {associations} answers in {Clock.monotonic() - answered}")
   0
 }

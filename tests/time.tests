@@ -52,7 +52,7 @@ fn Call.run(self, edit counter: Counter<Text>, long: Text) {
       _ = counter.triple_count("tag-0", long, "tag-1")
     }
     :frequent => _ = counter.frequent(0.003)
-    :associations => _ = counter.associations(0.003)
+    :associations => _ = counter.associations(0.003, lift: 1)
     :suggest_for_long => _ = counter.suggest(long, 0)
     :suggest_for_tag => _ = counter.suggest("tag-0", 0)
     :suggest_for_pair => {
@@ -88,5 +88,5 @@ test "a long item isn't read for the associations that aren't listed" {
   long = "x".repeat(100_000)
   for n in 0..500 { counter.add([long, "tag-{n}"]) }
   limits = tasks.Limits { cpu: :total(2us * counter.survivor_count()) }
-  expect tasks.isolated(limits, () => counter.associations(0.001)).is_empty()
+  expect tasks.isolated(limits, () => counter.associations(0.001, lift: 1)).is_empty()
 }
