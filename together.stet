@@ -168,8 +168,9 @@ pub fn Counter.add(edit self, basket: [Item]) fails Oversized {
     )
   }
 
-  if @baskets % shares.baskets_per_miss(@error) == 0 {
-    @combinations.sweep()
+  due = @baskets / shares.baskets_per_miss(@error)
+  if due > @combinations.counts.sweeps {
+    @combinations.sweep_to(due)
     proof memory.sweep_is_accounted_for(@workload(), recorded, @combinations.counts)
   }
 

@@ -117,9 +117,10 @@ pub fn Combinations.record(edit self, basket: Set<Item>) {
   groups.record_groups(edit @counts, basket_ids)
 }
 
-// Drops the combinations and the items that are too rare to matter.
-pub fn Combinations.sweep(edit self) {
-  claim @counts.sweeps == old @counts.sweeps + 1
+// Drops the combinations and the items that are too rare to matter after this many sweeps.
+pub fn Combinations.sweep_to(edit self, sweeps: Size) {
+  proved require sweeps > @counts.sweeps
+  claim @counts.sweeps == sweeps
   claim @counts.grew_by_at_most(old @counts, 0) and @counts.seen_since(@counts.sweeps) == 0
   claim @has_no_unused_ids()
   claim every a: Item, b: Item, c: Item {
@@ -128,7 +129,7 @@ pub fn Combinations.sweep(edit self) {
   }
 
   held = @counts.survivors.size
-  @counts.sweep()
+  @counts.sweep_to(sweeps)
   @drop_unused_ids()
   @fit_room_to(held)
 }

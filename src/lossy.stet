@@ -64,16 +64,18 @@ pub fn LossyCounts.record(edit self, key: K) {
   count.seen += 1
 }
 
-// Drops the keys that can't have appeared more than once for each sweep, counting this one.
-pub fn LossyCounts.sweep(edit self) {
-  claim @sweeps == old @sweeps + 1
+// Brings the number of sweeps up to this in one pass, and drops the keys that can't have appeared
+// more than once for each.
+pub fn LossyCounts.sweep_to(edit self, sweeps: Size) {
+  proved require sweeps > @sweeps
+  claim @sweeps == sweeps
   claim @grew_by_at_most(old self, 0) and @seen_since(@sweeps) == 0
   claim every key: K {
     before = (old self).count(key)
     @count(key) == if before.at_most() > @sweeps { before } else { @forgotten() }
   }
 
-  @sweeps += 1
+  @sweeps = sweeps
   @survivors.retain((_, count) => count.at_most() > @sweeps)
 }
 

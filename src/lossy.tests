@@ -1,7 +1,7 @@
 test "a sweep drops a key that appeared once, and keeps one that appeared twice" {
   var counts = LossyCounts<Int>.new()
   for key in [1, 2, 2] { counts.record(key) }
-  counts.sweep()
+  counts.sweep_to(1)
   expect counts.survivors.keys() == [2]
   expect counts.count(1) == Count { seen: 0, maybe_missed: 1 }
   expect counts.count(2) == Count { seen: 2, maybe_missed: 0 }
@@ -9,13 +9,22 @@ test "a sweep drops a key that appeared once, and keeps one that appeared twice"
 
 test "a key that comes back records what it may have missed" {
   var counts = LossyCounts<Int>.new()
-  for _ in 0..3 {
+  for sweeps in 1..=3 {
     counts.record(1)
-    counts.sweep()
+    counts.sweep_to(sweeps)
   }
 
   counts.record(1)
   expect counts.count(1) == Count { seen: 1, maybe_missed: 3 }
+}
+
+test "many sweeps at once leave what they would one at a time" (keys: List<u8>) {
+  var at_once = LossyCounts<u8>.new()
+  for key in keys { at_once.record(key % 4) }
+  var in_turn = copy at_once
+  for sweeps in 1..=3 { in_turn.sweep_to(sweeps) }
+  at_once.sweep_to(3)
+  expect at_once == in_turn
 }
 
 expect "{Count { seen: 4, maybe_missed: 0 }}" == "4"
