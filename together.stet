@@ -3,7 +3,7 @@
 
 pub module
 
-part associations, proofs/associations, suggestions
+part associations, error_setting, proofs/associations, suggestions
 
 must only panic explicitly
 
