@@ -19,12 +19,15 @@ pub fn Counter.set_error(edit self, error: ErrorShare) fails ErrorTooSmall {
   if error < at_least { fail ErrorTooSmall { error, at_least } }
 
   @error = error
-  due = @baskets / shares.baskets_per_miss(error)
-  if due > @combinations.counts.sweeps { @combinations.sweep_to(due) }
+  sweep_if_due(edit @combinations, edit @longest_interval, @baskets, error)
 }
 
-// With less, a forgotten count's bounds would be too far apart, and it might be a frequent one.
 fn Counter.smallest_error(self) -> ErrorShare {
+  // With less, a forgotten count's bounds would be too far apart, and it might be a frequent one.
   sweeps = @combinations.counts.sweeps
-  if sweeps == 0 { Fraction.units(1) } else { shares.rounded_up(sweeps, @baskets) }
+  for_bounds = if sweeps == 0 { 0 } else { shares.rounded_up(sweeps, @baskets) }
+
+  // Each lowering puts off the next sweep, so a series of them could let one-offs pile up forever.
+  for_memory = shares.rounded_up(1, @longest_interval)
+  max(for_bounds, for_memory)
 }

@@ -64,6 +64,8 @@ pub type Counter<Item: Key + Copy + Owned> {
   pub readonly max_basket_size: BasketLimit,
   pub readonly baskets: Size,  // How many have been accepted.
   combinations: Combinations<Item>,
+  // With a longer interval between sweeps, a past one would have been more than one interval early.
+  longest_interval: Int,
   accepted: ProofOnly<History<Item>>,
 }
   claim @baskets == @accepted.baskets.size
@@ -103,6 +105,7 @@ pub fn Counter.new(error: ErrorShare, max_basket_size: BasketLimit = 20) -> Coun
     max_basket_size,
     baskets: 0,
     combinations: Combinations.new(),
+    longest_interval: shares.whole,
     accepted: proof_only(History { baskets: [] }),
   }
 }
@@ -168,15 +171,26 @@ pub fn Counter.add(edit self, basket: [Item]) fails Oversized {
     )
   }
 
-  due = @baskets / shares.baskets_per_miss(@error)
-  if due > @combinations.counts.sweeps {
-    @combinations.sweep_to(due)
-    proof memory.sweep_is_accounted_for(@workload(), recorded, @combinations.counts)
-  }
+  sweep_if_due(edit @combinations, edit @longest_interval, @baskets, @error)
 
   // An importer's proof, for its own item type, is much quicker with these steps.
   prove @combinations.counts.sweeps == @baskets / shares.baskets_per_miss(@error)
   proof combinations.rare_counts_are_forgotten(@combinations)
+}
+
+// One sweep is due for each whole interval of the stream, so a raised setting can make many due.
+fn sweep_if_due<Item: Key + Copy + Owned>(
+  edit kept: Combinations<Item>,
+  edit longest_interval: Int,
+  baskets: Size,
+  error: ErrorShare,
+) {
+  due = baskets / shares.baskets_per_miss(error)
+  if due <= kept.counts.sweeps { return }
+  kept.sweep_to(due)
+  if due > 1 {
+    longest_interval = min(longest_interval, baskets / (due - 1))
+  }
 }
 
 // It stops at the first item too many, so that a huge basket takes no more memory than a full one.

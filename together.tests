@@ -461,6 +461,7 @@ test "a setting is refused if a forgotten pair could be above it, and nothing ch
   expect counter.set_error(error) fails ErrorTooSmall { error, at_least: 0.2 }
   expect counter.error == 0.2 and counter.baskets == 10
   expect counter.combinations == before.combinations
+  expect counter.longest_interval == before.longest_interval
 }
 
 test "a raise that dropped counts can't be undone" {
@@ -492,4 +493,15 @@ test "a raise doesn't narrow the bounds of what was forgotten" {
 
   // 25 baskets make just one interval of 13, but the item was in two of them.
   expect counter.item_count("a") == forgotten(2)
+}
+
+test "a setting is refused if a past sweep would be more than an interval early for it" {
+  var counter = Counter<Text>.new(0.1)
+  counter.add_times(29, [])
+  counter.set_error(0.07)
+  counter.add_times(15, [])
+
+  // The second sweep came at 20 baskets, so the interval can't be more than 20.
+  expect counter.set_error(0.049999999) fails ErrorTooSmall { error: 0.049999999, at_least: 0.05 }
+  counter.set_error(0.05)
 }

@@ -2,7 +2,7 @@
 
 import random
 import tasks
-import together { Counter, ErrorShare }
+import together { Counter, ErrorShare, ErrorTooSmall }
 
 // The error, how many baskets come between two sweeps, and the counts that one basket updates.
 table Setting | error: ErrorShare | window: Int | basket_size: Int | groups: Int {
@@ -67,6 +67,30 @@ test "a few common items among many rare ones stay within the limit" {
   }
 
   _ = setting.peak(stream)
+}
+
+// Takes the finest setting that the counter will.
+fn lower_fully(edit counter: Counter<Int>) {
+  counter.set_error(0.000000001) catch ErrorTooSmall { at_least, .. } {
+    counter.set_error(at_least)
+  }
+}
+
+// The limit on memory at the counter's current setting, if each basket has one item.
+fn limit_for_singles(counter: Counter<Int>) -> Int {
+  window = 1_000_000_000.ceil_div(counter.error.units)
+  window * (1 + (counter.baskets / window).bit_width())
+}
+
+test "lowering the setting again and again can't put off sweeps until one-offs pass the limit" {
+  setting = each(Setting.all)
+  var counter = Counter<Int>.new(setting.error)
+  for _ in 0..each(1, 3, 7, 100) * setting.window { counter.add([]) }
+  for item in 0..2000 {
+    lower_fully(edit counter)
+    counter.add([item])
+    expect counter.survivor_count() <= limit_for_singles(counter)
+  }
 }
 
 // The burst takes about 10 MB, and three counts are left in the end.
