@@ -1,9 +1,12 @@
-// Compares the package, as a user sees it, with a list of all the baskets that it should accept.
+// Compares the package, as a user sees it, with a list of all the calls that it should accept.
 // Each answer has to hold for the true counts, and to be just what plain lossy counting gives, so
 // that one which is true but needlessly vague fails too.
 
 import random
-import together { Association, Count, Counter, ErrorShare, Lift, Oversized, Share, Suggestions }
+import together {
+  Association, Count, Counter, ErrorShare, ErrorTooSmall, Fraction, Lift, Oversized, Share,
+  Suggestions,
+}
 
 // With so few items, generated baskets often overlap.
 type Item = tea | milk | jam | bread | soap | rice
@@ -13,19 +16,31 @@ const max_basket_size = 4
 const errors: List<ErrorShare> = [0.03, 0.1, 0.3, 0.5]
 const usual_shares: List<Share> = [0, 0.5, 1]
 
-fn true_count(baskets: [List<Item>], items: [Item]) -> Int {
-  baskets.count(basket => items.all(item => basket.has(item)))
+// What a counter has accepted. The first step gives it its first setting.
+type Step = add(List<Item>) | set_error(ErrorShare)
+
+fn true_count(past: [Step], items: [Item]) -> Int {
+  past.count(step => step is :add(basket) and items.all(item => basket.has(item)))
 }
 
+fn baskets_in(past: [Step]) -> Int { true_count(past, []) }
+
+fn interval_of(error: ErrorShare) -> Int { billion.ceil_div(error.units) }
+
 // Lossy counting of one combination alone, from the start of the stream.
-fn plain_count(baskets: [List<Item>], error: ErrorShare, items: [Item]) -> Count {
-  var seen = 0, maybe_missed = 0, sweeps = 0, since_sweep = 0
-  for basket in baskets {
-    if items.all(item => basket.has(item)) { seen += 1 }
-    since_sweep += 1
-    if since_sweep * error.units < billion { continue }
-    since_sweep = 0
-    sweeps += 1
+fn plain_count(past: [Step], items: [Item]) -> Count {
+  var seen = 0, maybe_missed = 0, baskets = 0, sweeps = 0, error: ErrorShare = 0.5
+  for step in past {
+    match step {
+      :add(basket) => {
+        if items.all(item => basket.has(item)) { seen += 1 }
+        baskets += 1
+        if baskets % interval_of(error) != 0 { continue }
+      }
+      :set_error(new) => if new <= replace(edit error, new) { continue }
+    }
+
+    sweeps = max(sweeps, baskets / interval_of(error))
     if seen + maybe_missed <= sweeps {
       seen = 0
       maybe_missed = sweeps
@@ -33,6 +48,20 @@ fn plain_count(baskets: [List<Item>], error: ErrorShare, items: [Item]) -> Count
   }
 
   Count { seen, maybe_missed }
+}
+
+// No accepted basket has every item, so this is the upper bound of whatever isn't held.
+fn forgotten(past: [Step]) -> Int { plain_count(past, Item.all).at_most() }
+
+// Whether what's forgotten is within the setting's share, and was never more than one sweep ahead
+// of it.
+fn allows(past: [Step], error: ErrorShare) -> Bool {
+  for steps in 0..=past.size {
+    earlier = past[..steps]
+    if forgotten(earlier) > baskets_in(earlier) / interval_of(error) + 1 { return false }
+  }
+
+  forgotten(past) * billion <= error.units * baskets_in(past)
 }
 
 // Every set of one, two or three items.
@@ -51,37 +80,37 @@ fn reported_count(counter: Counter<Item>, items: [Item]) -> Count {
   }
 }
 
-fn check_counts(counter: Counter<Item>, baskets: [List<Item>]) {
-  expect counter.baskets == baskets.size
+fn check_counts(counter: Counter<Item>, past: [Step]) {
+  expect counter.baskets == baskets_in(past)
   var survivors = 0
   for items in small_sets() {
     count = reported_count(counter, items)
-    expect count.seen <= true_count(baskets, items) <= count.at_most()
-    expect count.maybe_missed * billion <= counter.error.units * baskets.size
-    expect count == plain_count(baskets, counter.error, items)
+    expect count.seen <= true_count(past, items) <= count.at_most()
+    expect count.maybe_missed * billion <= counter.error.units * baskets_in(past)
+    expect count == plain_count(past, items)
     if count.seen > 0 { survivors += 1 }
   }
 
   expect counter.survivor_count() == survivors
 }
 
-fn check_frequent(counter: Counter<Item>, baskets: [List<Item>], share: Share) {
+fn check_frequent(counter: Counter<Item>, past: [Step], share: Share) {
   found = counter.frequent(share)
   expect found.map(combination => -combination.count.seen).is_sorted()
   for combination in found {
     items = combination.items
     expect 2 <= items.size <= 3 and Set.of(items).size == items.size
     expect combination.count == reported_count(counter, items)
-    expect true_count(baskets, items) * billion > (share - counter.error).units * baskets.size
+    expect true_count(past, items) * billion > (share - counter.error).units * baskets_in(past)
   }
 
   for items in small_sets().filter(set => set.size > 1) {
     times_found = found.count(combination => Set.of(combination.items) == Set.of(items))
-    is_frequent = true_count(baskets, items) * billion > share.units * baskets.size
+    is_frequent = true_count(past, items) * billion > share.units * baskets_in(past)
     expect if is_frequent { times_found == 1 } else { times_found <= 1 }
 
-    at_most = plain_count(baskets, counter.error, items).at_most()
-    expect (times_found == 1) == (at_most * billion > share.units * baskets.size)
+    at_most = plain_count(past, items).at_most()
+    expect (times_found == 1) == (at_most * billion > share.units * baskets_in(past))
   }
 }
 
@@ -99,15 +128,15 @@ fn reported_suggestions(counter: Counter<Item>, given: [Item], share: Share) -> 
   }
 }
 
-fn check_suggestions(counter: Counter<Item>, baskets: [List<Item>], given: [Item], share: Share) {
+fn check_suggestions(counter: Counter<Item>, past: [Step], given: [Item], share: Share) {
   suggestions = reported_suggestions(counter, given, share)
   companions = suggestions.companions
   expect companions.map(companion => -companion.reliability.at_least.units).is_sorted()
   expect companions.all(companion => not given.has(companion.item))
 
-  given_count = true_count(baskets, given)
+  given_count = true_count(past, given)
   for other in Item.all.filter(item => not given.has(item)) {
-    both = true_count(baskets, given + [other]) * billion
+    both = true_count(past, given + [other]) * billion
     match companions.filter(companion => companion.item == other) {
       [] => expect both <= suggestions.others_at_most.units * given_count
       [found] => {
@@ -120,16 +149,16 @@ fn check_suggestions(counter: Counter<Item>, baskets: [List<Item>], given: [Item
   }
 }
 
-fn check_precision(counter: Counter<Item>, baskets: [List<Item>], given: [Item], share: Share) {
+fn check_precision(counter: Counter<Item>, past: [Step], given: [Item], share: Share) {
   suggestions = reported_suggestions(counter, given, share)
-  total = plain_count(baskets, counter.error, given).at_most()
+  total = plain_count(past, given).at_most()
   if total == 0 {
     expect suggestions.companions.is_empty() and suggestions.others_at_most == share
     return
   }
 
   for other in Item.all.filter(item => not given.has(item)) {
-    count = plain_count(baskets, counter.error, given + [other])
+    count = plain_count(past, given + [other])
     found = suggestions.companions.first_where(companion => companion.item == other)
     expect (found is not none)
       == (count.seen > 0 and count.at_most() * billion > share.units * total)
@@ -139,9 +168,8 @@ fn check_precision(counter: Counter<Item>, baskets: [List<Item>], given: [Item],
     }
   }
 
-  // No accepted basket has every item, so this is the upper bound of whatever isn't held.
-  forgotten = plain_count(baskets, counter.error, Item.all).at_most()
-  expect suggestions.others_at_most.units == max(share.units, (forgotten * billion).ceil_div(total))
+  reach = (forgotten(past) * billion).ceil_div(total)
+  expect suggestions.others_at_most.units == max(share.units, reach)
 }
 
 // A fraction from `low` / `total` to `high` / `total`.
@@ -199,17 +227,17 @@ fn check_ranges(found: Association<Item>, plain: Spans, truth: Spans) {
     <= found.lift.at_most.units * given * truth.chance.low
 }
 
-fn check_associations(counter: Counter<Item>, baskets: [List<Item>]) {
-  plain_counts =
-    Map.of(small_sets(), set => (bits_of(set), plain_count(baskets, counter.error, set)))
-  true_counts = Map.of(small_sets(), set => (bits_of(set), true_count(baskets, set)))
+fn check_associations(counter: Counter<Item>, past: [Step]) {
+  plain_counts = Map.of(small_sets(), set => (bits_of(set), plain_count(past, set)))
+  true_counts = Map.of(small_sets(), set => (bits_of(set), true_count(past, set)))
+  baskets = baskets_in(past)
   for asked in questions(counter.error) {
     listed = counter.associations(asked.share, asked.reliability, asked.lift)
     var lowest_lifts = Map<Int, (Int, Int)>()
     for given in small_sets().filter(set => set.size < 3) {
       for companion in Item.all.filter(item => not given.has(item)) {
-        plain = spans_of(given, companion, baskets.size, set => plain_counts[bits_of(set)])
-        truth = spans_of(given, companion, baskets.size, set => {
+        plain = spans_of(given, companion, baskets, set => plain_counts[bits_of(set)])
+        truth = spans_of(given, companion, baskets, set => {
           Count { seen: true_counts[bits_of(set)], maybe_missed: 0 }
         })
 
@@ -249,36 +277,77 @@ fn questions(error: ErrorShare) -> List<Asked> {
   ]
 }
 
-fn check_other_answers(counter: Counter<Item>, baskets: [List<Item>]) {
-  check_counts(counter, baskets)
-  check_frequent(counter, baskets, counter.error + 0.000000001)
-  check_frequent(counter, baskets, counter.error * 2)
+fn check_other_answers(counter: Counter<Item>, past: [Step]) {
+  check_counts(counter, past)
+  check_frequent(counter, past, counter.error + 0.000000001)
+  check_frequent(counter, past, counter.error * 2)
   for given in small_sets().filter(set => set.size < 3) {
     for share in usual_shares {
-      check_suggestions(counter, baskets, given, share)
-      check_precision(counter, baskets, given, share)
+      check_suggestions(counter, past, given, share)
+      check_precision(counter, past, given, share)
     }
   }
 }
 
-// Feeds in the stream, and checks the answers after each `interval` baskets.
+// What a user may ask of a counter. `lower_fully` takes the finest setting that it will.
+type Call = add(List<Item>) | set_error(Percent) | lower_fully
+type Percent = Int where 1 <= it <= 50
+
+fn Call.make(self, edit counter: Counter<Item>, edit past: List<Step>) {
+  match self {
+    :add(basket)
+      if Item.all.count(item => basket.has(item)) > max_basket_size => expect counter.add(
+        basket
+      ) fails Oversized { .. }
+    :add(basket) => {
+      counter.add(basket)
+      past.push(:add(basket))
+    }
+    :set_error(percent) =>
+      try_setting(edit counter, edit past, Fraction.units(percent * billion / 100))
+    :lower_fully => {
+      var error: ErrorShare = 0.000000001
+      counter.set_error(error) catch ErrorTooSmall { at_least, .. } { error = at_least }
+      expect allows(past, error)
+      if error > 0.000000001 { expect not allows(past, error - 0.000000001) }
+      try_setting(edit counter, edit past, error)
+    }
+  }
+}
+
+fn try_setting(edit counter: Counter<Item>, edit past: List<Step>, error: ErrorShare) {
+  before = counter.error
+  if error >= before or allows(past, error) {
+    counter.set_error(error)
+    past.push(:set_error(error))
+    expect counter.error == error
+  } else {
+    expect counter.set_error(error) fails ErrorTooSmall { .. }
+    expect counter.error == before
+  }
+}
+
+// Makes the calls, and checks the answers after each `period` of them.
+fn check_calls(
+  calls: [Call],
+  error: ErrorShare,
+  period: Int,
+  check: fn(Counter<Item>, [Step]) fails together.ShareTooSmall,
+) {
+  var counter = Counter<Item>.new(error, max_basket_size), past: List<Step> = [:set_error(error)]
+  for at, call in calls {
+    call.make(edit counter, edit past)
+    if at % period == 0 { check(counter, past) }
+  }
+}
+
 fn check_stream(
   stream: [List<Item>],
   error: ErrorShare,
-  interval: Int,
-  check: fn(Counter<Item>, [List<Item>]) fails together.ShareTooSmall,
+  period: Int,
+  check: fn(Counter<Item>, [Step]) fails together.ShareTooSmall,
 ) {
-  var counter = Counter<Item>.new(error, max_basket_size), accepted = List<List<Item>>()
-  for at, basket in stream {
-    if Item.all.count(item => basket.has(item)) > max_basket_size {
-      expect counter.add(basket) fails Oversized { .. }
-    } else {
-      counter.add(basket)
-      accepted.push(basket)
-    }
-
-    if at % interval == 0 { check(counter, accepted) }
-  }
+  check_calls(stream.map(basket => Call.add(basket)), error, period, check)
 }
 
 fn changing_fashions(seed: Int) -> List<List<Item>> {
@@ -309,4 +378,38 @@ test "associations agree with the true counts after every basket" (stream: List<
 
 test "associations agree with the true counts as items go in and out of fashion" {
   check_stream(changing_fashions(each(0..5)), each(errors), 7, check_associations)
+}
+
+fn check_all_answers(counter: Counter<Item>, past: [Step]) {
+  check_other_answers(counter, past)
+  check_associations(counter, past)
+}
+
+type Calls = List<Call> where it.size <= 64
+
+test "answers agree with the true counts after every change of setting" (calls: Calls) {
+  set_time_limit(120s)
+  for error in errors { check_calls(calls, error, 1, check_all_answers) }
+}
+
+// The settings drift upward, since a counter that has been at the coarsest can hardly be changed.
+fn fashions_and_changes(seed: Int) -> List<Call> {
+  var rng = random.new(seed), calls = List<Call>()
+  for at, basket in changing_fashions(seed)[..300] {
+    calls.push(:add(basket))
+    match rng.below(12) {
+      0 => calls.push(:set_error(1 + rng.below(2 + at / 8)))
+      1 | 2 => calls.push(:lower_fully)
+      else => {}
+    }
+  }
+
+  calls
+}
+
+test "answers agree with the true counts as both fashions and the setting change" {
+  set_time_limit(120s)
+  calls = fashions_and_changes(each(0..10))
+  check_calls(calls, 0.03, 1, check_counts)
+  check_calls(calls, 0.03, 7, check_all_answers)
 }
