@@ -93,6 +93,18 @@ test "lowering the setting again and again can't put off sweeps until one-offs p
   }
 }
 
+test "a raised setting's limit holds at once, for the stream that was hardest on the old one" {
+  error: ErrorShare = each(0.011, 0.02, 0.3, 0.999999999)
+  var counter = Counter<Int>.new(0.01)
+  while counter.baskets < 3100 {
+    item = counter.baskets
+    for _ in 0..32 - counter.baskets / 100 { counter.add([item]) }
+    var raised = copy counter
+    raised.set_error(error)
+    expect raised.survivor_count() <= limit_for_singles(raised)
+  }
+}
+
 // The burst takes about 10 MB, and three counts are left in the end.
 fn counter_after_burst() -> Counter<Int> {
   var counter = Counter<Int>.new(0.01)
@@ -137,5 +149,17 @@ test "the bytes that are held follow the counts of the last window, whatever cam
     // The task is stopped unless all the rest is free. The counter is kept until after that.
     rest = List.filled(memory_limit - allowed, u8(0))
     expect rest.size > 0 and counter.baskets == 3000
+  })
+}
+
+test "the memory of what a raise has dropped is back by the next sweep" {
+  tasks.isolated(tasks.Limits { memory: memory_limit }, () => {
+    var counter = Counter<Int>.new(0.000001)
+    for number in 0..20_000 { counter.add([-1, number]) }
+    counter.set_error(0.1)
+    for _ in 0..10 { counter.add([-1]) }
+
+    rest = List.filled(memory_limit - 21_000, u8(0))
+    expect rest.size > 0 and counter.survivor_count() == 1
   })
 }

@@ -2,7 +2,7 @@
 // measures CPU time in steps, so these limits don't depend on the machine.
 
 import tasks
-import together { Counter, Oversized }
+import together { Count, Counter, ErrorShare, Oversized }
 
 test "a long item doesn't slow down a suggestion for each other item that's held" {
   var counter = Counter<Text>.new(0.0001)
@@ -39,6 +39,7 @@ type Call =
   | suggest_for_tag
   | suggest_for_pair
   | associations
+  | set_error
 
 fn Call.run(self, edit counter: Counter<Text>, long: Text) {
   match self {
@@ -53,6 +54,7 @@ fn Call.run(self, edit counter: Counter<Text>, long: Text) {
     }
     :frequent => _ = counter.frequent(0.003)
     :associations => _ = counter.associations(0.003, lift: 1)
+    :set_error => counter.set_error(0.5)
     :suggest_for_long => _ = counter.suggest(long, 0)
     :suggest_for_tag => _ = counter.suggest("tag-0", 0)
     :suggest_for_pair => {
@@ -89,4 +91,42 @@ test "a long item isn't read for the associations that aren't listed" {
   for n in 0..500 { counter.add([long, "tag-{n}"]) }
   limits = tasks.Limits { cpu: :total(2us * counter.survivor_count()) }
   expect tasks.isolated(limits, () => counter.associations(0.001, lift: 1)).is_empty()
+}
+
+// Each basket has item -1, and one that's in no other basket.
+fn counter_with_one_offs(error: ErrorShare, baskets: Int) -> Counter<Int> {
+  var counter = Counter<Int>.new(error)
+  for n in 0..baskets { counter.add([-1, n]) }
+  counter
+}
+
+test "raising the setting by a hundred thousand sweeps takes under a second" {
+  set_time_limit(120s)
+  before = counter_with_one_offs(0.000000001, 200_000)
+  expect before.survivor_count() == 400_001
+  counter = tasks.isolated(tasks.Limits { cpu: :total(1s) }, () => {
+    var own = copy before
+    own.set_error(0.5)
+    own
+  })
+
+  expect counter.survivor_count() == 1 and "{counter.item_count(-1)}" == "200000"
+  for n in 0..200_000 {
+    expect counter.item_count(n) == Count { seen: 0, maybe_missed: 100_000 }
+  }
+}
+
+test "a change fits in the time of an ordinary sweep, however far the setting moves" {
+  counter = counter_with_one_offs(0.0002, 4999)
+  error: ErrorShare = each(0.000000001, 0.0003, 0.01, 0.999999999)
+  limits = tasks.Limits { cpu: :total(1us * counter.survivor_count() / 10) }
+  for is_change in [false, true] {
+    left = tasks.isolated(limits, () => {
+      var own = copy counter
+      if is_change { own.set_error(error) } else { own.add([]) }
+      own.survivor_count()
+    })
+
+    expect left == if is_change and error < counter.error { counter.survivor_count() } else { 1 }
+  }
 }
