@@ -15,14 +15,64 @@ pub ErrorTooSmall is Shown {
 // Raising the setting always succeeds, and at once drops the counts that are then too rare.
 // Lowering it can't bring any back, so after the first sweep it can only go a little way.
 pub fn Counter.set_error(edit self, error: ErrorShare) fails ErrorTooSmall {
+  spec forgotten = old @combinations.counts.sweeps
+  spec interval = shares.baskets_per_miss(error)
+
+  claim fails == not (old self).allows(error)
+  claim if error >= old @error or forgotten == 0 { succeeds }
+  claim if fails or error == old @error { identical(self, old self) }
+  claim if succeeds { @error == error }
+  claim @baskets == old @baskets and @max_basket_size == old @max_basket_size
+  claim @accepted.baskets == old @accepted.baskets
+  claim @was_lowered_late == (old @was_lowered_late or @error < old @error and forgotten > 0)
+
+  // A count that's still held is as it was, and lowering the setting drops none.
+  claim every a: Item, b: Item, c: Item {
+    count = @triple_count(a, b, c)
+    if count.seen > 0 or error < old @error { count == (old self).triple_count(a, b, c) }
+  }
+
+  // A count is forgotten exactly when its upper bound is no more than the number of sweeps.
+  claim if succeeds {
+    every a: Item, b: Item, c: Item {
+      before = (old self).triple_count(a, b, c)
+      count = @triple_count(a, b, c)
+      sweeps = max(forgotten, @baskets / interval)
+      if before.at_most() > sweeps {
+        count == before
+      } else {
+        count.seen == 0 and count.maybe_missed == sweeps
+      }
+    }
+  }
+
   at_least = @smallest_error()
   if error < at_least { fail ErrorTooSmall { error, at_least } }
 
+  proof if error < @error {
+    shares.smaller_error_allows_fewer_misses(error, @error, @baskets)
+  }
+
+  @was_lowered_late = proof_only(@was_lowered_late or error < @error and forgotten > 0)
   @error = error
   sweep_if_due(edit @combinations, edit @longest_interval, @baskets, error)
+  proof memory.sweep_is_accounted_for(
+    (old self).workload(),
+    old @combinations.counts,
+    @workload(),
+    @combinations.counts,
+  )
+}
+
+// Whether what's forgotten is within this setting's share, and no sweep came too early for it.
+spec fn Counter.allows(self, error: ErrorShare) -> Bool {
+  @combinations.counts.sweeps * shares.whole <= error.units * @baskets
+    and shares.baskets_per_miss(error) <= @longest_interval
 }
 
 fn Counter.smallest_error(self) -> ErrorShare {
+  claim every error: ErrorShare { (error >= result) == @allows(error) }
+
   // With less, a forgotten count's bounds would be too far apart, and it might be a frequent one.
   sweeps = @combinations.counts.sweeps
   for_bounds = if sweeps == 0 { 0 } else { shares.rounded_up(sweeps, @baskets) }

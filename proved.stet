@@ -30,6 +30,7 @@ pub fn with_cases(basket: [Color], error: ErrorShare, share: Share, lift: Lift) 
 fn call_all<Item: Key + Copy + Owned>(basket: [Item], error: ErrorShare, share: Share, lift: Lift) {
   var counter = Counter<Item>.new(error)
   counter.add(basket)
+  counter.set_error(error)
   _ = counter.frequent(share)
   _ = counter.associations(share, share, lift)
   _ = counter.survivor_count()

@@ -67,9 +67,11 @@ pub type Counter<Item: Key + Copy + Owned> {
   // With a longer interval between sweeps, a past one would have been more than one interval early.
   longest_interval: Int,
   accepted: ProofOnly<History<Item>>,
+  was_lowered_late: ProofOnly<Bool>,  // Whether the setting has been lowered since the first sweep.
 }
   claim @baskets == @accepted.baskets.size
-  claim @combinations.counts.sweeps == @baskets / shares.baskets_per_miss(@error)
+  claim @combinations.counts.sweeps >= @baskets / @interval()
+  claim @was_lowered_late or @combinations.counts.sweeps == @baskets / @interval()
   claim @combinations.counts.sweeps * shares.whole <= @error.units * @baskets
   // Every true count lies within its bounds, even if it has been dropped.
   claim every a: Item, b: Item, c: Item {
@@ -83,15 +85,21 @@ pub type Counter<Item: Key + Copy + Owned> {
       >= @combinations.count(a, b, b).at_most() - @accepted.true_count(a, b, b)
   }
   // The limit on memory follows from these.
+  claim @interval() <= @longest_interval
+  claim @combinations.counts.sweeps > 1 or @longest_interval == shares.whole
   claim @workload().accounts_for(@combinations.counts)
   claim @accepted.largest_basket() <= @max_basket_size
   claim @combinations.has_no_unused_ids()
 
+spec fn Counter.interval(self) -> Int { shares.baskets_per_miss(@error) }
+
 spec fn Counter.workload(self) -> Workload {
   Workload {
     baskets: @baskets,
-    window: shares.baskets_per_miss(@error),
     per_basket: groups_among(@accepted.largest_basket()),
+    window: @interval(),
+    longest_window: @longest_interval,
+    was_put_off: @was_lowered_late,
   }
 }
 
@@ -99,6 +107,7 @@ spec fn Counter.workload(self) -> Workload {
 // with 1 / error, and both time and memory grow with the cube of a basket's size.
 pub fn Counter.new(error: ErrorShare, max_basket_size: BasketLimit = 20) -> Counter<Item> {
   claim result.baskets == 0 and result.error == error and result.max_basket_size == max_basket_size
+  claim not result.was_lowered_late
 
   Counter {
     error,
@@ -107,6 +116,7 @@ pub fn Counter.new(error: ErrorShare, max_basket_size: BasketLimit = 20) -> Coun
     combinations: Combinations.new(),
     longest_interval: shares.whole,
     accepted: proof_only(History { baskets: [] }),
+    was_lowered_late: proof_only(false),
   }
 }
 
@@ -117,6 +127,7 @@ pub fn Counter.add(edit self, basket: [Item]) fails Oversized {
   claim if fails { identical(self, old self) }
   claim if succeeds { @accepted.baskets == old @accepted.baskets + [basket] }
   claim @error == old @error and @max_basket_size == old @max_basket_size
+  claim @was_lowered_late == old @was_lowered_late
 
   // A count goes up by one if the basket has its items, and is else unchanged. It's forgotten
   // exactly when its upper bound is then no more than the number of sweeps.
@@ -125,7 +136,7 @@ pub fn Counter.add(edit self, basket: [Item]) fails Oversized {
       before = (old self).triple_count(a, b, c)
       count = @triple_count(a, b, c)
       has_appeared = basket.has(a) and basket.has(b) and basket.has(c)
-      sweeps = @baskets / shares.baskets_per_miss(@error)
+      sweeps = max(old @combinations.counts.sweeps, @baskets / @interval())
       if before.at_most() + (if has_appeared { 1 } else { 0 }) > sweeps {
         count.follows(before, has_appeared)
       } else {
@@ -160,21 +171,18 @@ pub fn Counter.add(edit self, basket: [Item]) fails Oversized {
   }
 
   spec recorded = @combinations.counts
+  spec work = @workload()
   proof {
     groups.more_items_have_more_groups((old @accepted).largest_basket(), @accepted.largest_basket())
     groups.more_items_have_more_groups(count_different(basket), @accepted.largest_basket())
-    memory.basket_is_accounted_for(
-      (old self).workload(),
-      old @combinations.counts,
-      @workload(),
-      recorded,
-    )
+    memory.basket_is_accounted_for((old self).workload(), old @combinations.counts, work, recorded)
   }
 
   sweep_if_due(edit @combinations, edit @longest_interval, @baskets, @error)
+  proof memory.sweep_is_accounted_for(work, recorded, @workload(), @combinations.counts)
 
   // An importer's proof, for its own item type, is much quicker with these steps.
-  prove @combinations.counts.sweeps == @baskets / shares.baskets_per_miss(@error)
+  prove @combinations.counts.sweeps == max(old @combinations.counts.sweeps, @baskets / @interval())
   proof combinations.rare_counts_are_forgotten(@combinations)
 }
 
@@ -185,6 +193,28 @@ fn sweep_if_due<Item: Key + Copy + Owned>(
   baskets: Size,
   error: ErrorShare,
 ) {
+  spec interval = shares.baskets_per_miss(error)
+
+  proved require interval <= longest_interval
+  claim kept.counts.sweeps == max(old kept.counts.sweeps, baskets / interval)
+  claim if baskets / interval <= old kept.counts.sweeps {
+    identical(kept, old kept) and longest_interval == old longest_interval
+  }
+
+  claim kept.counts.sweeps == old kept.counts.sweeps
+    or kept.counts.sweeps * shares.whole <= error.units * baskets
+      and kept.counts.sweeps * interval <= baskets
+      and (kept.counts.sweeps - 1) * longest_interval <= baskets
+  claim interval <= longest_interval <= old longest_interval
+  claim kept.counts.sweeps > 1 or longest_interval == old longest_interval
+  claim kept.counts.grew_by_at_most(old kept.counts, 0)
+  claim if (old kept).has_no_unused_ids() { kept.has_no_unused_ids() }
+  claim every a: Item, b: Item, c: Item {
+    before = (old kept).count(a, b, c)
+    kept.count(a, b, c)
+      == if before.at_most() > kept.counts.sweeps { before } else { kept.counts.forgotten() }
+  }
+
   due = baskets / shares.baskets_per_miss(error)
   if due <= kept.counts.sweeps { return }
   kept.sweep_to(due)
@@ -290,7 +320,7 @@ pub fn Counter.frequent(self, share: Share) -> List<Combination<Item>> fails Sha
 
 // The number of items, pairs and triples that are held in memory.
 pub fn Counter.survivor_count(self) -> Size {
-  spec window = shares.baskets_per_miss(@error)
+  spec window = @interval()
   spec per_window = groups_among(@accepted.largest_basket()) * window
 
   // Memory grows only with the logarithm of the stream's length, and one-offs don't build up at
@@ -298,7 +328,8 @@ pub fn Counter.survivor_count(self) -> Size {
   claim @combinations.counts.survivors.size
     <= result
     <= per_window * (1 + binary_digits(@baskets / window))
-  claim result <= per_window + @combinations.counts.repeated()
+  claim result
+    <= per_window * (if @was_lowered_late { 2 } else { 1 }) + @combinations.counts.repeated()
 
   // Nothing else that a counter stores can grow any larger.
   claim @combinations.ids.by_item.size <= @combinations.ids.items.size <= result

@@ -121,7 +121,7 @@ pub fn Combinations.record(edit self, basket: Set<Item>) {
 pub fn Combinations.sweep_to(edit self, sweeps: Size) {
   proved require sweeps > @counts.sweeps
   claim @counts.sweeps == sweeps
-  claim @counts.grew_by_at_most(old @counts, 0) and @counts.seen_since(@counts.sweeps) == 0
+  claim @counts.grew_by_at_most(old @counts, 0)
   claim @has_no_unused_ids()
   claim every a: Item, b: Item, c: Item {
     before = (old self).count(a, b, c)

@@ -69,7 +69,7 @@ pub fn LossyCounts.record(edit self, key: K) {
 pub fn LossyCounts.sweep_to(edit self, sweeps: Size) {
   proved require sweeps > @sweeps
   claim @sweeps == sweeps
-  claim @grew_by_at_most(old self, 0) and @seen_since(@sweeps) == 0
+  claim @grew_by_at_most(old self, 0)
   claim every key: K {
     before = (old self).count(key)
     @count(key) == if before.at_most() > @sweeps { before } else { @forgotten() }

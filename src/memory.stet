@@ -6,11 +6,21 @@
 import ./groups { Group }
 import ./lossy { Count, LossyCounts, seen_since }
 
-// `baskets` have been counted, with a sweep after every `window` of them, and none of them updated
-// more than `per_basket` counts.
-pub spec data Workload { baskets: Int, window: Int, per_basket: Int }
+// `baskets` have been counted, and none of them updated more than `per_basket` counts.
+pub spec data Workload {
+  baskets: Int,
+  per_basket: Int,
+  window: Int,          // A sweep is due after each of these.
+  longest_window: Int,  // No sweep has come more than one window early, even for this one.
+  was_put_off: Bool,    // If not, no sweep has come early at all for `window`.
+}
 
-// The most appearances that can be counted between two sweeps.
+// The fewest baskets that there can have been at this sweep.
+pub spec fn Workload.earliest(self, sweep: Int) -> Int {
+  max((sweep - 1) * @longest_window, if @was_put_off { 0 } else { sweep * @window })
+}
+
+// The most appearances that can be counted in one window.
 pub spec fn Workload.supply(self) -> Int { @per_basket * @window }
 
 // Whether the counts that were started since any sweep hold no more than the baskets since then
@@ -18,10 +28,10 @@ pub spec fn Workload.supply(self) -> Int { @per_basket * @window }
 pub spec fn Workload.accounts_for(self, counts: LossyCounts<Group>) -> Bool {
   opaque
   @per_basket >= 0
-    and @window > 0
-    and counts.sweeps * @window <= @baskets
+    and 0 < @window <= @longest_window
+    and @earliest(counts.sweeps) <= @baskets
     and every sweep in 0..=counts.sweeps {
-      counts.seen_since(sweep) <= @per_basket * (@baskets - sweep * @window)
+      counts.seen_since(sweep) <= @per_basket * (@baskets - @earliest(sweep))
     }
 }
 
@@ -32,31 +42,65 @@ pub proof fn basket_is_accounted_for(
   after: LossyCounts<Group>,
 ) {
   require earlier.accounts_for(before), after.sweeps == before.sweeps
-  require later.baskets == earlier.baskets + 1, later.window == earlier.window
+  require later
+    == Workload { ..earlier, baskets: earlier.baskets + 1, per_basket: later.per_basket }
   require later.per_basket >= earlier.per_basket, after.grew_by_at_most(before, later.per_basket)
 
   claim later.accounts_for(after)
 }
 
+// This covers a change of window too, with any number of sweeps.
 pub proof fn sweep_is_accounted_for(
-  work: Workload,
+  earlier: Workload,
   before: LossyCounts<Group>,
+  later: Workload,
   after: LossyCounts<Group>,
 ) {
-  require work.accounts_for(before), after.grew_by_at_most(before, 0)
-  require after.sweeps == before.sweeps + 1, after.sweeps * work.window <= work.baskets
-  require after.seen_since(after.sweeps) == 0
+  require earlier.accounts_for(before), after.grew_by_at_most(before, 0)
+  require later.baskets == earlier.baskets, later.per_basket == earlier.per_basket
+  require 0 < later.window <= later.longest_window <= earlier.longest_window
+  require later.was_put_off
+    or not earlier.was_put_off and (later.window <= earlier.window or before.sweeps == 0)
+  require after.sweeps == before.sweeps
+    or after.sweeps > before.sweeps and later.earliest(after.sweeps) <= later.baskets
 
-  claim work.accounts_for(after)
+  claim later.accounts_for(after)
+
+  prove every sweep in 0..=before.sweeps { later.earliest(sweep) <= earlier.earliest(sweep) }
+  prove every sweep in 0..=after.sweeps { later.earliest(sweep) <= later.earliest(after.sweeps) }
+  prove every sweep: Int { sweep <= before.sweeps or before.seen_since(sweep) == 0 }
 }
 
 pub proof fn is_limited(work: Workload, counts: LossyCounts<Group>) {
-  require work.accounts_for(counts), work.baskets <= (counts.sweeps + 1) * work.window
+  spec due = work.baskets / work.window
 
-  claim counts.survivors.size <= work.supply() * (1 + binary_digits(counts.sweeps))
-  claim counts.survivors.size <= work.supply() + counts.repeated()
+  require work.accounts_for(counts), counts.sweeps >= due
 
-  survivors_are_few(counts.survivors.values(), counts.sweeps, work.supply())
+  claim counts.survivors.size <= work.supply() * (1 + binary_digits(due))
+  claim counts.survivors.size
+    <= work.supply() * (if work.was_put_off { 2 } else { 1 }) + counts.repeated()
+
+  // Whatever has been seen only once has come since the last sweep.
+  prove counts.survivors.size <= counts.seen_since(counts.sweeps) + counts.repeated()
+
+  prove every sweep in 1..=due + 1 {
+    counts.seen_since(sweep) <= work.supply() * (due + 2 - sweep)
+  } by {
+    one_window_is_spare(work, counts, sweep)
+  }
+
+  each_doubling_adds_a_window(counts.survivors.values(), due, work.supply(), 1, 0)
+}
+
+// The counts that were started since a sweep have had at most one window more than was due.
+proof fn one_window_is_spare(work: Workload, counts: LossyCounts<Group>, sweep: Int) {
+  spec due = work.baskets / work.window
+
+  require work.accounts_for(counts), 1 <= sweep <= due + 1
+
+  claim counts.seen_since(sweep) <= work.supply() * (due + 2 - sweep)
+
+  prove work.baskets - work.earliest(sweep) <= work.window * (due + 2 - sweep)
 }
 
 spec fn started_since(counts: [Count], sweep: Int) -> Int {
@@ -70,25 +114,14 @@ pub spec fn binary_digits(n: Int) -> Int {
   if n <= 0 { 0 } else { 1 + binary_digits(n / 2) }
 }
 
-// Whether these counts have survived their sweeps, with at most `supply` appearances for each
-// window.
+// Whether these counts have survived this many sweeps, with at most `supply` appearances for each
+// window. Any sweep may have come a window early.
 spec fn are_survivors(counts: [Count], sweeps: Int, supply: Int) -> Bool {
   sweeps >= 0
     and supply >= 0
-    and (every count in counts { count.maybe_missed <= sweeps < count.at_most() })
-    and every sweep in 0..=sweeps { seen_since(counts, sweep) <= supply * (sweeps + 1 - sweep) }
-}
-
-proof fn survivors_are_few(counts: [Count], sweeps: Int, supply: Int) {
-  require are_survivors(counts, sweeps, supply)
-
-  claim counts.size <= supply * (1 + binary_digits(sweeps))
-  claim counts.size <= supply + counts.count(count => count.seen > 1)
-
-  // Whatever has been seen only once has come since the last sweep.
-  prove counts.size <= started_since(counts, sweeps) + counts.count(count => count.seen > 1)
-
-  each_doubling_adds_a_window(counts, sweeps, supply, 1, 0)
+    and (every count in counts { count.seen > 0 and count.at_most() > sweeps })
+    and seen_since(counts, 0) <= supply * (sweeps + 1)
+    and every sweep in 1..=sweeps + 1 { seen_since(counts, sweep) <= supply * (sweeps + 2 - sweep) }
 }
 
 // Looking back over twice as many windows adds at most one window's supply to the limit. The
@@ -101,15 +134,15 @@ proof fn each_doubling_adds_a_window(
   spent: Int,
 ) {
   require are_survivors(counts, sweeps, supply), windows >= 1
-  require (started_since(counts, sweeps + 1 - windows) - spent) * windows
-    <= seen_since(counts, sweeps + 1 - windows)
+  require (started_since(counts, sweeps + 2 - windows) - spent) * windows
+    <= seen_since(counts, sweeps + 2 - windows)
 
   claim counts.size <= spent + supply * (1 + binary_digits(sweeps / windows))
   decreases max(0, sweeps + 1 - windows)
 
-  start = sweeps + 1 - windows
-  if start <= 0 {
-    recent_supply(counts, sweeps, supply, windows)
+  start = sweeps + 2 - windows
+  if windows > sweeps {
+    older_were_seen_more(counts, min(0, start), start, windows)
   } else {
     recent_supply(counts, sweeps, supply, 2 * windows)
     older_were_seen_more(counts, start - windows, start, windows)
@@ -122,7 +155,7 @@ proof fn each_doubling_adds_a_window(
 proof fn recent_supply(counts: [Count], sweeps: Int, supply: Int, windows: Int) {
   require are_survivors(counts, sweeps, supply), windows >= 1
 
-  claim seen_since(counts, sweeps + 1 - windows) <= supply * windows
+  claim seen_since(counts, sweeps + 2 - windows) <= supply * windows
 }
 
 proof fn older_were_seen_more(counts: [Count], from: Int, to: Int, times: Int) {

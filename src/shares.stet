@@ -23,6 +23,18 @@ pub fn baskets_per_miss(error: ErrorShare) -> Int {
   whole.ceil_div(error.units)
 }
 
+pub proof fn smaller_error_allows_fewer_misses(
+  smaller: ErrorShare,
+  larger: ErrorShare,
+  baskets: Int,
+) {
+  require smaller <= larger, baskets >= 0
+
+  claim baskets / baskets_per_miss(smaller) <= baskets / baskets_per_miss(larger)
+
+  prove baskets_per_miss(smaller) >= baskets_per_miss(larger)
+}
+
 // The largest count that's no more than this share of the total.
 pub fn part_of(total: Int, share: Share) -> Int {
   require total >= 0
