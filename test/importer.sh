@@ -24,6 +24,8 @@ fn report<Item: Key + Copy + Owned>(basket: [Item]) {
   companions = counter.suggest(basket[0]).companions
   Console.print("{counter.frequent(0.5).size} {companions.size} {counter.survivor_count()}")
   Console.print("{counter.suggest_for_pair(basket[0], basket[1]).companions.size}")
+  counter.set_error(0.5)
+  Console.print("{counter.triple_count(basket[0], basket[1], basket[1])}")
 }
 
 fn main() {
@@ -34,4 +36,4 @@ fn main() {
 END
 
 stet prove
-test "$(stet run src/main.stet)" = "$(printf '1 1 3\n0\n1 1 3\n0\n1 1 3\n0')"
+test "$(stet run src/main.stet)" = "$(printf '1 1 3\n0\n25\n1 1 3\n0\n25\n1 1 3\n0\n25')"

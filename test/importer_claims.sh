@@ -27,9 +27,18 @@ fn usual(brands: Counter<Text?>, brand: Text?) -> List<Companion<Text?>> {
   brands.suggest(brand).companions
 }
 
+fn save_memory(edit brands: Counter<Text?>) {
+  claim brands.baskets == old brands.baskets
+  claim if old brands.error <= 0.2 { succeeds and brands.error == 0.2 }
+
+  brands.set_error(0.2)
+}
+
 fn main() {
   var brands = Counter<Text?>.new(0.1)
   for _ in 0..25 { brands.add([none, "acme"]) }
+  brands.add(["rare"])
+  save_memory(edit brands)
   Console.print("{common(brands).size} {usual(brands, none).size} {brands.survivor_count()}")
 }
 END
