@@ -84,7 +84,6 @@ proof fn truth_is_between_ends<Item: Key + Copy + Owned>(
   reliability_is_between_ends(counter, a, b, c)
   reliability_is_between_ends(counter, a, a, c)
   reliability_is_between_ends(counter, b, b, c)
-  prove counter.baskets > 0
   portion_is_between_ends(kept.count(a, b, c), counter.baskets, truth.frequency)
 
   // The number of baskets is exact, so the companion's share is just as easy.

@@ -66,8 +66,6 @@ pub proof fn sweep_is_accounted_for(
 
   claim later.accounts_for(after)
 
-  prove every sweep in 0..=before.sweeps { later.earliest(sweep) <= earlier.earliest(sweep) }
-  prove every sweep in 0..=after.sweeps { later.earliest(sweep) <= later.earliest(after.sweeps) }
   prove every sweep: Int { sweep <= before.sweeps or before.seen_since(sweep) == 0 }
 }
 

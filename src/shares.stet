@@ -31,8 +31,6 @@ pub proof fn smaller_error_allows_fewer_misses(
   require smaller <= larger, baskets >= 0
 
   claim baskets / baskets_per_miss(smaller) <= baskets / baskets_per_miss(larger)
-
-  prove baskets_per_miss(smaller) >= baskets_per_miss(larger)
 }
 
 // The largest count that's no more than this share of the total.
