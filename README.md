@@ -61,12 +61,13 @@ An item can be of any type that a Map could keep as its key: text, whole numbers
 |-|-|
 | `Counter<Item>.new(error, max_basket_size)` | Makes an empty counter. The size may be left out, and is then 20. |
 | `add(basket)` | Counts a list of items, ignoring their order and repeats. It fails with `Oversized` if there are more than `max_basket_size` different ones. |
+| `set_error(error)` | Changes the error setting. Raising it always succeeds. Lowering it fails with `ErrorTooSmall` if too much has been forgotten already. |
 | `frequent(share)` | Lists the pairs and triples that may be in more than that share of the baskets, most seen first. It fails with `ShareTooSmall` unless the share exceeds `error`. |
 | `suggest(item, share)` | Lists the surviving `companions` that may be in more than that share of the item's baskets, most reliable first. The share may be left out, and is then 0.5. |
 | `suggest_for_pair(a, b, share)` | The same, for the baskets that had both items. Neither of them is suggested, and the same item twice means that item alone. |
 | `associations(share, reliability, lift)` | Lists the associations that may pass the four tests below, highest lower end of lift first. The last two may be left out, and are then 0.5 and 1.1. It fails with `ShareTooSmall` unless the share exceeds `error`. |
 | `item_count(a)`, `pair_count(a, b)`, `triple_count(a, b, c)` | Returns the `Count` of any items, even ones that were dropped or never seen. |
-| `baskets`, `survivor_count()` | How many baskets were accepted, and how many counts are held in memory. |
+| `error`, `baskets`, `survivor_count()` | The current setting, how many baskets were accepted, and how many counts are held in memory. |
 
 A `Count` has the appearances that were `seen`, and how many earlier ones were `maybe_missed`. The true count is from `seen` to `at_most()`, which is their sum.
 
@@ -83,24 +84,58 @@ Reliability and lift are ranges, from `at_least` to `at_most`. An association is
 
 `is_certain` is about the baskets that you added, and doesn't rule out luck. If you name a lift of 1, any edge passes, so an unrelated item can pad a real finding. In 300,000 made-up crash reports with one real cause, a lift of 1 listed 120 associations, with that cause first, and the default of 1.1 listed 5.
 
+## Changing the error setting
+If you haven't seen the stream yet, start with a setting that's too fine, and raise it when memory runs high:
+
+```stet
+import local/together { Counter }
+
+fn main() {
+  var tags = Counter<Text>.new(error: 0.01)
+  for _ in 0..8 { tags.add(["bread", "baking"]) }
+  tags.add(["bread", "rye"])
+  tags.add(["cake"])
+
+  // Prints: 3 counts, bread: 9, rye: 0 to 2
+  tags.set_error(0.2)
+  counts = "bread: {tags.item_count("bread")}, rye: {tags.item_count("rye")}"
+  Console.print("{tags.survivor_count()} counts, {counts}")
+
+  // What's been dropped can't be brought back. Prints: can't go below 0.2
+  tags.set_error(0.01) catch refusal { Console.print("can't go below {F64(refusal.at_least)}") }
+}
+```
+
+The *interval* is 1 / `error`, rounded up. A *sweep* of rare counts comes whenever the number of baskets reaches a multiple of it, counting from the start of the stream. It drops each count whose upper bound is no more than the baskets divided by the interval, rounded down, and whatever isn't held then has a count from 0 to that number. A change never alters the number of baskets, the basket limit or a count that's still held, and one that fails changes nothing.
+
+**Raising the setting** makes the sweeps that are then due at once, in one pass. Dropping 400,000 counts took 3 ms, and 20 million took 0.2 seconds, as an ordinary sweep of them did. Their memory comes back as a burst's does, at a later sweep.
+
+**Lowering it** drops nothing. Any setting can be had before the first sweep, but only a slightly finer one afterward: at most about a thousandth finer after a thousand sweeps. `ErrorTooSmall` has the finest that would do, as `at_least`. A setting is refused if either:
+- The upper bound of what isn't held is more than its share of the baskets. `frequent` could then leave out a combination that's above the share.
+- A past sweep came more than one new interval before it would have under that setting. Each lowering puts off the next sweep, and a series of them could otherwise pass the limit on memory below.
+
+The upper bound of what isn't held never falls. So just after a lowering, it can be one more than the baskets divided by the interval, even if you raise the setting again.
+
 ## Time and memory
 A basket of 5 items updates 25 counts, and one of 20 updates 1,350. Rare counts are dropped after every 1 / `error` baskets, so a smaller error takes more memory. With an error of 0.001, bench/main.stet counted 20 million baskets of 5 tags in about 20 seconds and 13 MB, and 100,000 baskets of 20 tags in about 8 seconds and 80 MB.
 
 No stream can make a counter hold more than G × W × (1 + D) counts, where:
 - G is the number of counts that the largest accepted basket updates, which `max_basket_size` limits.
-- W is the number of baskets between two sweeps of rare counts: 1 / `error`, rounded up.
-- D is the number of binary digits in the number of sweeps so far, so it goes up by one whenever the stream doubles.
+- W is the interval between sweeps: 1 / `error`, rounded up, for the current setting.
+- D is the number of binary digits in `baskets` / W, rounded down, so it goes up by one whenever the stream doubles.
 
 For a million baskets of 5 tags at an error of 0.001, that's 25 × 1,000 × 11, or 275,000. A stream that was made to fill memory reached 187,025 counts and about 17 MB, while the benchmark's is left with about 1,200 after a sweep. With baskets of 20, such a stream reached 10 million counts and about 700 MB, so lower `max_basket_size` if strangers choose the baskets. The memory that a burst took is freed at the first sweep that finds under a quarter as many counts.
 
 `frequent` goes through all the counts that are held, and `suggest` through all the items, at about 2.5 ms for 200,000. `associations` goes through all the counts once, and sorts what it lists. With 1.3 million counts, all above the share, it took 0.4 seconds to list nothing. Listing 3 to 4 million associations took 2 to 5 seconds and about 1 GB. An answer has its own copies of its items, and one item can be in many combinations, so make large items `Frozen`, which shares them.
 
 ## What's proved
-These hold for every stream of baskets. Below, the *margin* is `error` × `baskets`.
-- A basket adds exactly one to each of its combinations, and nothing to any other. A count is then dropped exactly if its upper bound is no more than the number of sweeps so far, so the counts are those of plain lossy counting.
+These hold for every stream of baskets, however the setting is changed along the way. Below, the *margin* is the current `error` × `baskets`, and the *cutoff* is `baskets` / W, rounded down, or the highest that that has been.
+- A basket adds exactly one to each of its combinations, and nothing to any other. A count is then dropped exactly if its upper bound is no more than the cutoff, so while the setting stays the same, the counts are those of plain lossy counting.
 - A true count lies within its bounds, even if it was dropped. The bounds are at most the margin apart.
 - `frequent` answers whenever the share exceeds `error`, and returns every pair and triple that's truly above the share. Whatever it returns has an upper bound above the share, and is truly above the share less `error`.
 - A basket is refused exactly when it's oversized, and then nothing changes.
+- `set_error` succeeds if it doesn't lower the setting, or comes before the first sweep. The counter then has the new setting, and has dropped exactly the counts whose upper bound is no more than the cutoff. Lowering the setting drops none.
+- A change never alters the number of baskets, the basket limit or a count that's still held. One that fails, or names the current setting, changes nothing.
 - `suggest` lists exactly the items whose pair with the given one has survived, and whose range reaches above the share. Each has truly been in a basket with it, and falls short of the share by fewer baskets than the margin, if at all.
 - A companion's true reliability lies within its range. The range is the pair's bounds divided by the given item's upper bound, and rounded outward. Apart from that rounding, it's no wider than the margin divided by the item's true count.
 - No item that's left out is more reliable than `others_at_most`. That's the share that you asked for, if that share of the item's baskets is at least the margin. It's only ever raised to the most that a dropped pair could reach, which apart from rounding is at most the margin divided by the item's true count.
@@ -109,7 +144,7 @@ These hold for every stream of baskets. Below, the *margin* is `error` × `baske
 - `associations` answers whenever the share exceeds `error`. It lists every association that truly passes, and every one that it marks certain truly passes.
 - An association's true reliability and true lift lie within its ranges. Its reliability is its combination's bounds divided by the given items' upper bound. Its lift runs from the lower reliability over the companion's highest possible share, to the upper over its lowest. Both are rounded outward, and nothing else is rounded.
 - An association is listed exactly when it passes at the most favorable ends, and is certain exactly when it also passes at the least favorable. None is listed twice, and the highest lower end of lift comes first, both before and after rounding.
-- A counter holds at most G × W × (1 + D) counts, and at most G × W of them have been seen only once. It stores no more items than counts.
+- A counter holds at most G × W × (1 + D) counts, and at most G × W of them have been seen only once, or twice that many if the setting was ever lowered after the first sweep. It stores no more items than counts.
 
 Where the proofs stop:
 - They're checked for items of Text, Int, a record and two variants (proved.stet). Other types run the same code.
@@ -119,9 +154,11 @@ Where the proofs stop:
 ## What's only tested
 - That the limit on memory isn't far too high: some streams reach over a third of it (tests/memory.tests).
 - That memory is freed after a burst: with whole numbers as items, a counter holds no more than 20 KB, plus 1 KB for each count that it has had since the sweep before last (tests/memory.tests).
+- That the memory of what a raise drops comes back too, and that a change takes about as long as one sweep (tests/memory.tests, tests/time.tests).
+- That after the first sweep, a lower setting is refused only for the two reasons above, and that `at_least` is the finest that isn't (tests/model.tests).
 - That a long item is only read a few times in a call, however much else is held (tests/time.tests).
 - That the time to find associations grows little faster than the counts that are held (tests/time.tests).
-- The default share, reliability, lift and basket limit, and what the two failures hold and say.
+- The default share, reliability, lift and basket limit, and what the three failures hold and say.
 - That your own `stet prove` passes, since it proves some of the package's claims again for your item type. The scripts in test/ try a record, a variant, a tuple and an optional. slow/importer_associations.sh does the same for `associations`, and isn't part of the gate.
 
 The seconds and megabytes above were measured by hand.
