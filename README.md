@@ -110,7 +110,7 @@ The *interval* is 1 / `error`, rounded up. A *sweep* of rare counts comes whenev
 
 **Raising the setting** makes the sweeps that are then due at once, in one pass. Dropping 400,000 counts took 3 ms, and 20 million took 0.2 seconds, as an ordinary sweep of them did. Their memory comes back as a burst's does, at a later sweep.
 
-**Lowering it** drops nothing. Any setting can be had before the first sweep, but only a slightly finer one afterward: at most about a thousandth finer after a thousand sweeps. `ErrorTooSmall` has the finest that would do, as `at_least`. A setting is refused if either:
+**Lowering it** drops nothing. Any setting can be had before the first sweep, but there's little room afterward: after a thousand sweeps, the interval can grow by at most about a thousandth. The sweeps that a raise makes count too, so a raise usually can't be undone. `ErrorTooSmall` has the finest that would do, as `at_least`. A setting is refused if either:
 - The upper bound of what isn't held is more than its share of the baskets. `frequent` could then leave out a combination that's above the share.
 - A past sweep came more than one new interval before it would have under that setting. Each lowering puts off the next sweep, and a series of them could otherwise pass the limit on memory below.
 
@@ -129,25 +129,45 @@ For a million baskets of 5 tags at an error of 0.001, that's 25 × 1,000 × 11, 
 `frequent` goes through all the counts that are held, and `suggest` through all the items, at about 2.5 ms for 200,000. `associations` goes through all the counts once, and sorts what it lists. With 1.3 million counts, all above the share, it took 0.4 seconds to list nothing. Listing 3 to 4 million associations took 2 to 5 seconds and about 1 GB. An answer has its own copies of its items, and one item can be in many combinations, so make large items `Frozen`, which shares them.
 
 ## What's proved
-These hold for every stream of baskets, however the setting is changed along the way. Below, the *margin* is the current `error` × `baskets`, and the *cutoff* is `baskets` / W, rounded down, or the highest that that has been.
-- A basket adds exactly one to each of its combinations, and nothing to any other. A count is then dropped exactly if its upper bound is no more than the cutoff, so while the setting stays the same, the counts are those of plain lossy counting.
-- A true count lies within its bounds, even if it was dropped. The bounds are at most the margin apart.
-- `frequent` answers whenever the share exceeds `error`, and returns every pair and triple that's truly above the share. Whatever it returns has an upper bound above the share, and is truly above the share less `error`.
-- A basket is refused exactly when it's oversized, and then nothing changes.
-- `set_error` succeeds if it doesn't lower the setting, or comes before the first sweep. The counter then has the new setting, and has dropped exactly the counts whose upper bound is no more than the cutoff. Lowering the setting drops none.
-- A change never alters the number of baskets, the basket limit or a count that's still held. One that fails, or names the current setting, changes nothing.
-- `suggest` lists exactly the items whose pair with the given one has survived, and whose range reaches above the share. Each has truly been in a basket with it, and falls short of the share by fewer baskets than the margin, if at all.
-- A companion's true reliability lies within its range. The range is the pair's bounds divided by the given item's upper bound, and rounded outward. Apart from that rounding, it's no wider than the margin divided by the item's true count.
-- No item that's left out is more reliable than `others_at_most`. That's the share that you asked for, if that share of the item's baskets is at least the margin. It's only ever raised to the most that a dropped pair could reach, which apart from rounding is at most the margin divided by the item's true count.
-- `frequent` lists the most seen first, `suggest` lists the highest `at_least` first, and neither lists anything twice.
-- All that's said here of `suggest` holds for `suggest_for_pair`, with the given pair in place of the item, and triples in place of pairs. Neither given item is listed, and the same item twice gives just what `suggest` does.
-- `associations` answers whenever the share exceeds `error`. It lists every association that truly passes, and every one that it marks certain truly passes.
-- An association's true reliability and true lift lie within its ranges. Its reliability is its combination's bounds divided by the given items' upper bound. Its lift runs from the lower reliability over the companion's highest possible share, to the upper over its lowest. Both are rounded outward, and nothing else is rounded.
-- An association is listed exactly when it passes at the most favorable ends, and is certain exactly when it also passes at the least favorable. None is listed twice, and the highest lower end of lift comes first, both before and after rounding.
-- A counter holds at most G × W × (1 + D) counts, and at most G × W of them have been seen only once, or twice that many if the setting was ever lowered after the first sweep. It stores no more items than counts.
+These hold for every stream of baskets, however the setting is changed along the way. They use two terms:
+- The *margin* is the current `error` × `baskets`.
+- The *cutoff* is the upper bound of whatever isn't held. It's `baskets` divided by the interval, rounded down, except that it never falls when the setting is lowered.
 
-Where the proofs stop:
-- They're checked for items of Text, Int, a record and two variants (proved.stet). Other types run the same code.
+**Counting**
+- A basket adds exactly one to each of its combinations, and nothing to any other. A count is then dropped exactly if its upper bound is no more than the cutoff. So if the setting has never changed, the counts are those of plain lossy counting.
+- A true count lies within its bounds, even if it was dropped. The bounds are at most the margin apart.
+- A basket is refused exactly when it's oversized, and then nothing changes.
+
+**Changing the setting**
+- `set_error` succeeds if it doesn't lower the setting, or comes before the first sweep. Which other changes succeed is only tested.
+- After a change, the counter has the new setting, and has dropped exactly the counts whose upper bound is no more than the cutoff. Lowering the setting drops none.
+- A change never alters the number of baskets, the basket limit or a count that's still held. One that fails, or names the current setting, changes nothing.
+
+**Frequent combinations**
+- `frequent` answers whenever the share exceeds `error`, and returns every pair and triple that's truly above the share. Whatever it returns has an upper bound above the share, and is truly above the share less `error`.
+- None is listed twice, and the most seen comes first.
+
+**Suggestions**
+- `suggest` lists exactly the items whose pair with the given one is still held, and whose range reaches above the share. Each has truly been in a basket with it, and falls short of the share by fewer baskets than the margin, if at all.
+- A companion's true reliability lies within its range. The range is the pair's bounds divided by the given item's upper bound, and rounded outward. Apart from that rounding, it's no wider than the margin divided by the item's true count.
+- No item that's left out is more reliable than `others_at_most`. That limit is the share that you asked for, or the most that a dropped pair could reach, if that's higher. Apart from rounding, a dropped pair can't reach more than the margin divided by the given item's true count.
+- None is listed twice, and the highest `at_least` comes first.
+- All of this holds for `suggest_for_pair`, with the given pair in place of the item, and triples in place of pairs. Neither given item is listed, and the same item twice gives just what `suggest` does.
+
+For an item that's in fewer baskets than the margin, those promise little: a fluke may be listed, and a constant companion left out.
+
+**Associations**
+- `associations` answers whenever the share exceeds `error`. It lists every association that truly passes, and every one that it marks certain truly passes.
+- An association's true reliability and true lift lie within its ranges. Its reliability is its combination's bounds divided by the given items' upper bound. Its lift runs from the lower reliability over the companion's highest possible share, to the upper over its lowest. Both are rounded outward.
+- An association is listed exactly when it passes at the most favorable ends, and is certain exactly when it also passes at the least favorable. Those tests use the ends before they're rounded.
+- None is listed twice, and the highest lower end of lift comes first, both before and after rounding.
+
+**Memory,** with G, W and D as under "Time and memory"
+- A counter holds at most G × W × (1 + D) counts, and no more items than counts.
+- At most G × W of those counts have a `seen` of 1, or twice that many if the setting was ever lowered after the first sweep.
+
+**Where the proofs stop**
+- They cover items of Text, Int, a record and two variants (proved.stet). Other types run the same code.
 - The limit on memory is of counts and items between calls, and not of bytes. It leaves out an item's own size, a call's working space and answer, and the spare room in a Map.
 - They're about calls that return, and don't limit a call's time.
 
