@@ -1,16 +1,7 @@
 #!/bin/sh
 # As the scripts in test/, for an importer that finds associations and has claims about them. With an
 # empty cache, even one type of item takes over a minute. Run it from the project's top.
-set -eu
-
-package=$(pwd)
-work=$(mktemp -d)
-trap 'rm -rf "$work"' EXIT
-cd "$work"
-stet new user tool empty
-cd user
-stet add "$package" local/together
-rm -f src/*.tests
+. test/support/importer.sh
 
 cat > src/main.stet <<'END'
 import local/together { Association, Counter }
@@ -46,4 +37,5 @@ fn main() {
 END
 
 stet prove
-test "$(stet run src/main.stet)" = "$(printf '2\n2\n2\n2')"
+stet release
+prints 2 2 2 2

@@ -1,16 +1,7 @@
 #!/bin/sh
 # A program that imports the package proves its types' claims again, for its own items. So a claim
 # that's too hard for that search would pass here, and stop a user's release.
-set -eu
-
-package=$(pwd)
-work=$(mktemp -d)
-trap 'rm -rf "$work"' EXIT
-cd "$work"
-stet new user tool empty
-cd user
-stet add "$package" local/together
-rm -f src/*.tests
+. test/support/importer.sh
 
 cat > src/main.stet <<'END'
 import local/together { Counter }
@@ -36,4 +27,5 @@ fn main() {
 END
 
 stet prove
-test "$(stet run src/main.stet)" = "$(printf '1 1 3\n0\n25\n1 1 3\n0\n25\n1 1 3\n0\n25')"
+stet release
+prints "1 1 3" 0 25 "1 1 3" 0 25 "1 1 3" 0 25

@@ -1,16 +1,7 @@
 #!/bin/sh
 # An importer's own claims rely on those of the package's functions, which are then proved again for
 # its items, without this package's saved proofs. Optional items have taken the longest.
-set -eu
-
-package=$(pwd)
-work=$(mktemp -d)
-trap 'rm -rf "$work"' EXIT
-cd "$work"
-stet new user tool empty
-cd user
-stet add "$package" local/together
-rm -f src/*.tests
+. test/support/importer.sh
 
 cat > src/main.stet <<'END'
 import local/together { Combination, Companion, Counter }
@@ -44,4 +35,5 @@ fn main() {
 END
 
 stet prove
-test "$(stet run src/main.stet)" = "1 1 3"
+stet release
+prints "1 1 3"
