@@ -179,7 +179,7 @@ For an item that's in fewer baskets than the margin, those promise little: a flu
 - That a long item is only read a few times in a call, however much else is held (tests/time.tests).
 - That the time to find associations grows little faster than the counts that are held (tests/time.tests).
 - The default share, reliability, lift and basket limit, and what the three failures hold and say.
-- That your own `stet prove` passes, since it proves some of the package's claims again for your item type. The scripts in test/ try a record, a variant, a tuple and an optional. slow/importer_associations.sh does the same for `associations`, and isn't part of the gate.
+- That your own `stet prove` and `stet release` pass, since they prove part of the package again for your item type. The scripts in test/ release the examples above, every call with whole numbers, and some calls with a record, a variant, a tuple and an optional. Those in slow/ release every call with eight more types, and aren't part of the gate.
 
 The seconds and megabytes above were measured by hand.
 

@@ -5,6 +5,8 @@ pub module
 
 part associations, error_setting, proofs/associations, suggestions
 
+// An importer's release proves this again for its own items. It can't if a `proved require` calls
+// our ordinary functions, even through a spec function, since it won't assume that those return.
 must only panic explicitly
 
 import ./src/combinations { Combinations }
@@ -195,7 +197,6 @@ fn sweep_if_due<Item: Key + Copy + Owned>(
 ) {
   spec interval = shares.baskets_per_miss(error)
 
-  proved require interval <= longest_interval
   claim kept.counts.sweeps == max(old kept.counts.sweeps, baskets / interval)
   claim if baskets / interval <= old kept.counts.sweeps {
     identical(kept, old kept) and longest_interval == old longest_interval
@@ -205,7 +206,7 @@ fn sweep_if_due<Item: Key + Copy + Owned>(
     or kept.counts.sweeps * shares.whole <= error.units * baskets
       and kept.counts.sweeps * interval <= baskets
       and (kept.counts.sweeps - 1) * longest_interval <= baskets
-  claim interval <= longest_interval <= old longest_interval
+  claim min(interval, old longest_interval) <= longest_interval <= old longest_interval
   claim kept.counts.sweeps > 1 or longest_interval == old longest_interval
   claim kept.counts.grew_by_at_most(old kept.counts, 0)
   claim if (old kept).has_no_unused_ids() { kept.has_no_unused_ids() }

@@ -13,7 +13,7 @@ pub type End = lower | upper
 
 // One end of the range of count / total.
 pub spec fn End.portion(self, count: Count, total: Int) -> Portion {
-  Portion { part: if self is :lower { count.seen } else { count.at_most() }, total }
+  Portion { part: if self is :lower { count.seen } else { count.upper_bound() }, total }
 }
 
 pub spec fn End.opposite(self) -> End {

@@ -1,7 +1,7 @@
 // Finds the associations that may pass. It goes by ids, so an item's size costs nothing here.
 
 import ./evidence { Evidence, Rate, Thresholds }
-import ./groups { Group }
+import ./groups { Group, group_of }
 import ./ids { Id }
 import ./lossy { LossyCounts }
 import ./shares
@@ -14,7 +14,7 @@ pub spec fn Link.is_held(self, counts: LossyCounts<Group>) -> Bool {
   @a <= @b
     and @companion != @a
     and @companion != @b
-    and counts.survivors.has(Group.of(@a, @b, @companion))
+    and counts.survivors.has(group_of(@a, @b, @companion))
 }
 
 pub data Finding { link: Link, evidence: Evidence }
@@ -67,9 +67,42 @@ pub spec fn Finding.qualifies(
 ) -> Bool {
   @link.is_held(counts)
     and groups.parts_outlast_groups(counts)
-    and 0 < baskets <= Int.max_value()
-    and @evidence == @link.evidence(counts, baskets)
+    and baskets > 0
+    and @link.has_evidence(@evidence, counts, baskets)
     and @evidence.measures(:upper).passes(thresholds)
+}
+
+// Whether each rate in the evidence is the one that the survivors give this link.
+spec fn Link.has_evidence(
+  self,
+  evidence: Evidence,
+  counts: LossyCounts<Group>,
+  baskets: Int,
+) -> Bool {
+  Evidence { frequency, reliability, chance, alone } = evidence
+  is_reliability(reliability, counts, @a, @b, @companion)
+    and frequency.count == reliability.count
+    and frequency.out_of == baskets
+    and counts.survivors.get(:single(@companion)) == chance.count
+    and chance.out_of == baskets
+    and match alone {
+      none => @a == @b
+      some((of_a, of_b)) => @a != @b
+        and is_reliability(of_a, counts, @a, @a, @companion)
+        and is_reliability(of_b, counts, @b, @b, @companion)
+    }
+}
+
+spec fn is_reliability(
+  rate: Rate,
+  counts: LossyCounts<Group>,
+  a: Id,
+  b: Id,
+  companion: Id,
+) -> Bool {
+  counts.survivors.get(group_of(a, b, companion)) == rate.count
+    and counts.survivors.get(group_of(a, b, b)) is some(given)
+    and rate.out_of == given.upper_bound()
 }
 
 fn sort_by_lift(edit findings: List<Finding>) {
@@ -146,8 +179,8 @@ pub fn Link.evidence(self, counts: LossyCounts<Group>, baskets: Int) -> Evidence
 }
 
 fn reliability_of(counts: LossyCounts<Group>, a: Id, b: Id, companion: Id) -> Rate {
-  proved require counts.survivors.has(Group.of(a, b, companion))
-    and counts.survivors.has(Group.of(a, b, b))
+  proved require counts.survivors.has(group_of(a, b, companion))
+    and counts.survivors.has(group_of(a, b, b))
 
   Rate {
     count: counts.count(Group.of(a, b, companion)),

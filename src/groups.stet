@@ -18,6 +18,15 @@ pub fn Group.of(a: Id, b: Id, c: Id) -> Group {
   if low < middle < high { :triple(low, middle, high) } else { :pair(low, high) }
 }
 
+// The same, for a `proved require`, which mustn't call ordinary code (see together.stet).
+pub spec fn group_of(a: Id, b: Id, c: Id) -> Group {
+  low = min(a, min(b, c))
+  middle = max(min(a, b), min(max(a, b), c))
+  high = max(a, max(b, c))
+  if low == high { return :single(low) }
+  if low < middle < high { :triple(low, middle, high) } else { :pair(low, high) }
+}
+
 pub spec fn Group.has(self, id: Id) -> Bool {
   match self {
     :single(a) => id == a
@@ -55,7 +64,7 @@ pub spec fn parts_outlast_groups(counts: LossyCounts<Group>) -> Bool {
 }
 
 spec fn outlasts(counts: LossyCounts<Group>, part: Group, count: Count) -> Bool {
-  counts.count(part).at_most() >= count.at_most()
+  counts.survivors.get(part) is some(of_part) and of_part.upper_bound() >= count.upper_bound()
 }
 
 spec fn pairs_among(items: Int) -> Int { items * (items - 1) / 2 }

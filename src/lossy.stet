@@ -8,6 +8,9 @@ pub data Count {
 
 pub fn Count.at_most(self) -> Int { @seen + @maybe_missed }
 
+// The same, for a `proved require`, which mustn't call ordinary code (see together.stet).
+pub spec fn Count.upper_bound(self) -> Int { @seen + @maybe_missed }
+
 // Whether this is the earlier count with one more appearance if there was one, and else unchanged.
 pub spec fn Count.follows(self, earlier: Count, has_appeared: Bool) -> Bool {
   @maybe_missed == earlier.maybe_missed and @seen == earlier.seen + if has_appeared { 1 } else { 0 }
