@@ -124,6 +124,12 @@ test "counters whose bursts have passed fit in the memory of one burst and a bit
 
 const memory_limit = 20_000_000
 
+// A task with that limit is stopped here, unless all the rest of it is free.
+fn expect_at_most_in_use(bytes: Int) {
+  rest = List.filled(memory_limit - bytes, u8(0))
+  expect rest.size > 0
+}
+
 // Feeds in three windows of baskets with new items, each of them `repeats` times in a row. Returns
 // the most counts that were held during the last window.
 fn run_phase(edit counter: Counter<Int>, basket_size: Int, repeats: Int) -> Int {
@@ -145,10 +151,8 @@ test "the bytes that are held follow the counts of the last window, whatever cam
     var counter = Counter<Int>.new(0.002)
     _ = run_phase(edit counter, earlier_size, repeats)
     allowed = 20_000 + 1000 * run_phase(edit counter, later_size, repeats)
-
-    // The task is stopped unless all the rest is free. The counter is kept until after that.
-    rest = List.filled(memory_limit - allowed, u8(0))
-    expect rest.size > 0 and counter.baskets == 3000
+    expect_at_most_in_use(allowed)
+    expect counter.baskets == 3000  // This keeps the counter until it has been measured.
   })
 }
 
@@ -158,8 +162,23 @@ test "the memory of what a raise has dropped is back by the next sweep" {
     for number in 0..20_000 { counter.add([-1, number]) }
     counter.set_error(0.1)
     for _ in 0..10 { counter.add([-1]) }
+    expect_at_most_in_use(21_000)
+    expect counter.survivor_count() == 1
+  })
+}
 
-    rest = List.filled(memory_limit - 21_000, u8(0))
-    expect rest.size > 0 and counter.survivor_count() == 1
+test "the memory of what a raise has dropped is back when it returns" {
+  tasks.isolated(tasks.Limits { memory: memory_limit }, () => {
+    var counter = Counter<Int>.new(0.000001)
+    for number in 0..20_000 { counter.add([-1, number]) }
+    expect counter.survivor_count() == 40_001
+    counter.set_error(0.1)
+    expect_at_most_in_use(21_000)
+    expect counter.survivor_count() == 1
+    expect "{counter.item_count(-1)}" == "20000" and "{counter.item_count(5)}" == "0 to 2000"
+
+    counter.add([-1, 5])
+    expect "{counter.item_count(-1)}" == "20001" and "{counter.item_count(5)}" == "1 to 2001"
+    expect "{counter.pair_count(-1, 5)}" == "1 to 2001"
   })
 }
