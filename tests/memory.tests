@@ -182,3 +182,51 @@ test "the memory of what a raise has dropped is back when it returns" {
     expect "{counter.pair_count(-1, 5)}" == "1 to 2001"
   })
 }
+
+type PhaseLength = Int where 0 <= it <= 8
+type PhaseBasketSize = Int where 0 <= it <= 3
+type Repeats = Int where 1 <= it <= 4
+
+// Some hundreds of baskets with new items, and then a change of setting.
+data Phase { hundreds: PhaseLength, basket_size: PhaseBasketSize, repeats: Repeats, change: Change }
+type Change = keep | lower | raise_slightly | double | raise_tenfold
+
+test "after any raise, the bytes that are held follow the counts that are left" (
+  phases: [Phase; 3],
+) {
+  tasks.isolated(tasks.Limits { memory: memory_limit }, () => {
+    var counter = Counter<Int>.new(0.0009)
+    for phase in phases {
+      for at in 0..100 * phase.hundreds {
+        number = counter.baskets - at % phase.repeats
+        counter.add(List.filled_by(phase.basket_size, i => number * 10 + i))
+      }
+
+      before = counter.error
+      match phase.change {
+        :keep => {}
+        :lower => lower_fully(edit counter)
+        :raise_slightly => counter.set_error(before + 0.000000001)
+        :double => counter.set_error(before * 2)
+        :raise_tenfold => counter.set_error(before * 10)
+      }
+
+      if counter.error > before {
+        expect_at_most_in_use(20_000 + 1000 * counter.survivor_count())
+      }
+    }
+
+    expect counter.baskets == 100 * phases.sum(phase => phase.hundreds)
+  })
+}
+
+test "a raise that drops nothing frees what the last sweep dropped" {
+  tasks.isolated(tasks.Limits { memory: memory_limit }, () => {
+    var counter = Counter<Int>.new(0.001)
+    for number in 0..1000 { counter.add([-1, number]) }
+    expect counter.survivor_count() == 1
+    counter.set_error(0.0011)
+    expect_at_most_in_use(21_000)
+    expect counter.survivor_count() == 1
+  })
+}
