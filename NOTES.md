@@ -25,6 +25,7 @@
 19. Raising the setting always succeeds, and takes effect at once. It takes about as long as one sweep, however far the setting moves. Naming the current setting succeeds, and changes nothing.
 20. Being able to change the setting makes no difference to the answers or the speed of a counter that keeps its own.
 21. A program that uses the package as README.md describes can be released, with no edit to the package and no extra step.
+22. When a raise returns, I have back the memory of what it dropped, without adding another basket.
 
 ## Other rules
 - The *interval* is 1 divided by the current setting, rounded up. Rare counts are dropped whenever the number of baskets reaches a multiple of it, counting from the start of the stream, and when the setting is raised. A count is rare if its upper bound is no more than the baskets divided by the interval, rounded down. Whatever isn't held then has a count from 0 to that number.

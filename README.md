@@ -108,7 +108,7 @@ fn main() {
 
 The *interval* is 1 / `error`, rounded up. A *sweep* of rare counts comes whenever the number of baskets reaches a multiple of it, counting from the start of the stream. It drops each count whose upper bound is no more than the baskets divided by the interval, rounded down, and whatever isn't held then has a count from 0 to that number. A change never alters the number of baskets, the basket limit or a count that's still held, and one that fails changes nothing.
 
-**Raising the setting** makes the sweeps that are then due at once, in one pass. Dropping 400,000 counts took 3 ms, and 20 million took 0.2 seconds, as an ordinary sweep of them did. Their memory comes back as a burst's does, at a later sweep.
+**Raising the setting** makes the sweeps that are then due at once, in one pass. By the time it returns, it has freed the memory of what it dropped, and of what earlier sweeps did. Dropping 6 million counts of texts took about 0.2 seconds, as an ordinary sweep of them did, and the process fell from 900 MB to 14 MB. The counts that are left move to a smaller space, so for a moment a raise that keeps nearly all of them can take about a third more memory.
 
 **Lowering it** drops nothing. Any setting can be had before the first sweep, but there's little room afterward: after a thousand sweeps, the interval can grow by at most about a thousandth. The sweeps that a raise makes count too, so a raise usually can't be undone. `ErrorTooSmall` has the finest that would do, as `at_least`. A setting is refused if either:
 - The upper bound of what isn't held is more than its share of the baskets. `frequent` could then leave out a combination that's above the share.
@@ -174,7 +174,8 @@ For an item that's in fewer baskets than the margin, those promise little: a flu
 ## What's only tested
 - That the limit on memory isn't far too high: some streams reach over a third of it (tests/memory.tests).
 - That memory is freed after a burst: with whole numbers as items, a counter holds no more than 20 KB, plus 1 KB for each count that it has had since the sweep before last (tests/memory.tests).
-- That the memory of what a raise drops comes back too, and that a change takes about as long as one sweep (tests/memory.tests, tests/time.tests).
+- That a raise frees memory before it returns: with whole numbers as items, a counter then holds no more than 20 KB, plus 1 KB for each count that's left (tests/memory.tests).
+- That a change of setting takes about as long as one sweep (tests/time.tests).
 - That after the first sweep, a lower setting is refused only for the two reasons above, and that `at_least` is the finest that isn't (tests/model.tests).
 - That a long item is only read a few times in a call, however much else is held (tests/time.tests).
 - That the time to find associations grows little faster than the counts that are held (tests/time.tests).

@@ -12,8 +12,8 @@ pub ErrorTooSmall is Shown {
   }
 }
 
-// Raising the setting always succeeds, and at once drops the counts that are then too rare.
-// Lowering it can't bring any back, so after the first sweep it can only go a little way.
+// Raising the setting always succeeds. It at once drops the counts that are then too rare, and
+// frees their memory. Lowering it can't bring any back, so after the first sweep it can't go far.
 pub fn Counter.set_error(edit self, error: ErrorShare) fails ErrorTooSmall {
   spec forgotten = old @combinations.counts.sweeps
   spec interval = shares.baskets_per_miss(error)
@@ -54,8 +54,10 @@ pub fn Counter.set_error(edit self, error: ErrorShare) fails ErrorTooSmall {
   }
 
   @was_lowered_late = proof_only(@was_lowered_late or error < @error and forgotten > 0)
+  is_raise = error > @error
   @error = error
   sweep_if_due(edit @combinations, edit @longest_interval, @baskets, error)
+  if is_raise { @combinations.free_spare_room() }
   proof memory.sweep_is_accounted_for(
     (old self).workload(),
     old @combinations.counts,

@@ -144,9 +144,21 @@ fn Combinations.fit_room_to(edit self, held: Size) {
 
   @room = max(@room, held)
   if held >= @room / 4 { return }
+  @free_spare_room()
+  @room = held
+}
+
+// Frees the memory of all that has been dropped, unless new counts have filled it since.
+pub fn Combinations.free_spare_room(edit self) {
+  claim @counts.sweeps == old @counts.sweeps
+  claim @counts.survivors.values() == (old @counts).survivors.values()
+  claim if (old self).has_no_unused_ids() { @has_no_unused_ids() }
+  claim every a: Item, b: Item, c: Item { @count(a, b, c) == (old self).count(a, b, c) }
+
+  if @counts.survivors.size >= @room { return }
   @counts.shrink_to_fit()
   @ids.shrink_to_fit()
-  @room = held
+  @room = @counts.survivors.size
 }
 
 fn Combinations.drop_unused_ids(edit self) {

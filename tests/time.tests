@@ -130,3 +130,18 @@ test "a change fits in the time of an ordinary sweep, however far the setting mo
     expect left == if is_change and error < counter.error { counter.survivor_count() } else { 1 }
   }
 }
+
+test "a raise that keeps nearly every count frees the rest in about the time of a sweep" {
+  var counter = Counter<Int>.new(0.0002)
+  for n in 0..4999 { counter.add([-1, n / 2]) }
+  limits = tasks.Limits { cpu: :total(1us * counter.survivor_count() / 10) }
+  for is_change in [false, true] {
+    left = tasks.isolated(limits, () => {
+      var own = copy counter
+      if is_change { own.set_error(0.0003) } else { own.add([]) }
+      own.survivor_count()
+    })
+
+    expect left == counter.survivor_count() - 2
+  }
+}
