@@ -71,6 +71,8 @@ An item can be of any type that a Map could keep as its key: text, whole numbers
 
 A `Count` has the appearances that were `seen`, and how many earlier ones were `maybe_missed`. The true count is from `seen` to `at_most()`, which is their sum.
 
+**A share just above the error setting can list a combination that was seen only once** in a long stream, since it may have been missed many times. At an error of 0.001, a pair that first appears after a million baskets has a count of 1 to 1,001, so `frequent` and `associations` both list it at a share of 0.001000001. Ask for a share well above the setting, or look at `seen`.
+
 A companion's `reliability` is the share of the given item's baskets that had the companion too, from `at_least` to `at_most`. A rare item gets wide ranges, and its companions may have been dropped, so `suggest` also returns `others_at_most`: no item that it left out is more reliable than that.
 
 ## Associations
@@ -83,6 +85,8 @@ An `Association` has one or two `given` items and a `companion`, all different, 
 Reliability and lift are ranges, from `at_least` to `at_most`. An association is listed if it passes with each range at its most favorable end, and `is_certain` if it also passes at the least favorable ends. A tie isn't above.
 
 `is_certain` is about the baskets that you added, and doesn't rule out luck. If you name a lift of 1, any edge passes, so an unrelated item can pad a real finding. In 300,000 made-up crash reports with one real cause, a lift of 1 listed 120 associations, with that cause first, and the default of 1.1 listed 5.
+
+**The default lift hides a companion that's in 10 of every 11 baskets or more,** however perfect the link, since its true lift can't be above 1.1. So one cause that floods your reports can go unlisted. To see it, name a lower lift, or ask for the `frequent` combinations.
 
 ## Changing the error setting
 If you haven't seen the stream yet, start with a setting that's too fine, and raise it when memory runs high:

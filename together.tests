@@ -142,6 +142,15 @@ test "a share has to exceed the error setting" {
   expect counter.frequent(0.100000001).is_empty()
 }
 
+test "a share just above the error setting can list a pair that was seen once" {
+  var counter = Counter<Text>.new(0.001)
+  counter.add_times(1_000_000, [])
+  counter.add(["x", "y"])
+  expect counter.frequent(0.001000001).map(found => "{found.count}") == ["1 to 1001"]
+  expect counter.associations(0.001000001).map(found => found.is_certain) == [false, false]
+  expect counter.frequent(0.002).is_empty()
+}
+
 test "suggestions are what's in more than half of an item's baskets, most reliable first" {
   var counter = Counter<Text>.new(0.001)
   counter.add_times(2, ["tea", "jam", "sugar", "milk"])
@@ -287,6 +296,7 @@ test "the lift to beat is 1.1, unless another is named" {
   counter.add_times(10, ["a", "b"])
   counter.add([])
   expect counter.associations(0.1).is_empty()
+  expect frequent_items(counter, 0.1) == [["a", "b"]]
   expect lines(counter.associations(0.1, lift: each(1, 1.099999999))) == [
     "a -> b: count 10, reliability 1, lift 1.1, certain",
     "b -> a: count 10, reliability 1, lift 1.1, certain",
