@@ -1,7 +1,7 @@
 # Notes
 
 ## Open questions about the spec
-- **Should a counter that has run for long be able to get a finer setting later on?** What's forgotten can't be brought back, so lowering the setting is refused where it would break rules 3, 4 or 7. Before the first sweep, any setting can be had. After a thousand sweeps, it can go down by about a thousandth at most, and a large raise can't be undone. So start too fine, and raise it. A counter could instead stop dropping counts until the stream has grown into the finer setting. But it would have to go by the old one until then, and would hold every one-off item meanwhile, which rule 7 forbids.
+None.
 
 ## Rules that must always hold
 1. A basket counts at most once toward a combination, however its items are ordered or repeated.
