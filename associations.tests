@@ -1,22 +1,3 @@
-fn range_text(at_least: Fraction, at_most: Fraction) -> Text {
-  low = at_least.text().without_trailing_zeros()
-  if at_least == at_most { low } else { "{low} to {at_most.text().without_trailing_zeros()}" }
-}
-
-// One line for each association, in alphabetical order, since ties may come in any.
-fn lines(associations: [Association<Text>]) -> List<Text> {
-  expect associations.map(found => -found.lift.at_least.units).is_sorted()
-  associations
-    .map(found => {
-      items = "{found.given.sorted().join(", ")} -> {found.companion}"
-      reliability = range_text(found.reliability.at_least, found.reliability.at_most)
-      lift = range_text(found.lift.at_least, found.lift.at_most)
-      mark = if found.is_certain { "certain" } else { "maybe" }
-      "{items}: count {found.count}, reliability {reliability}, lift {lift}, {mark}"
-    })
-    .sorted()
-}
-
 const crash_findings: List<Text> = [
   "black -> hdr: count 4, reliability 1, lift 2.5, certain",
   "black -> nvidia: count 4, reliability 1, lift 2.5, certain",
@@ -72,6 +53,20 @@ test "an association has to be above a share that exceeds the error setting" {
   empty = Counter<Text>.new(0.01)
   expect empty.associations(0.1).is_empty()
   expect empty.associations(0.01) fails ShareTooSmall { share: 0.01, error: 0.01 }
+}
+
+test "a pair that's in every basket isn't above a share, a reliability or a lift of 1" {
+  var counter = Counter<Text>.new(0.01)
+  counter.add_times(3, ["a", "b"])
+  under: Share = 0.999999999
+  expect lines(counter.associations(under, reliability: under, lift: under)) == [
+    "a -> b: count 3, reliability 1, lift 1, certain",
+    "b -> a: count 3, reliability 1, lift 1, certain",
+  ]
+
+  expect counter.associations(1, reliability: under, lift: under).is_empty()
+  expect counter.associations(under, reliability: 1, lift: under).is_empty()
+  expect counter.associations(under, reliability: under, lift: 1).is_empty()
 }
 
 test "empty baskets count toward a lift, and repeats and refused baskets don't" {

@@ -52,6 +52,39 @@ test "queries go by the new setting" {
   expect counter.suggest("a", 0.1) == Suggestions { companions, others_at_most: 0.25 }
 }
 
+test "suggestions for two items, and associations, follow a raise" {
+  var counter = Counter<Text>.new(0.01)
+  counter.add(["a", "b", "c"])
+  counter.add_times(5, ["a", "b"])
+  counter.add_times(4, [])
+  reliability = Reliability { at_least: 0.166666666, at_most: 0.166666667 }
+  companions: List<Companion<Text>> = [Companion { item: "c", count: exactly(1), reliability }]
+  expect counter.suggest_for_pair("a", "b", 0.1) == Suggestions { companions, others_at_most: 0.1 }
+
+  counter.set_error(0.2)
+  expect counter.suggest_for_pair("a", "b", 0.1)
+    == Suggestions { companions: [], others_at_most: 0.333333334 }
+  expect lines(counter.associations(0.25)) == [
+    "a -> b: count 6, reliability 1, lift 1.666666666 to 1.666666667, certain",
+    "b -> a: count 6, reliability 1, lift 1.666666666 to 1.666666667, certain",
+  ]
+}
+
+test "a raise can leave a fluke as the only suggestion" {
+  var counter = Counter<Text>.new(0.0001)
+  counter.add_times(5, ["rare", "friend"])
+  counter.add_times(995, [])
+  counter.set_error(0.01)
+  counter.add(["rare", "fluke"])
+  fluke = Companion<Text> {
+    item: "fluke",
+    count: Count { seen: 1, maybe_missed: 10 },
+    reliability: Reliability { at_least: 0.090909090, at_most: 1 },
+  }
+
+  expect counter.suggest("rare") == Suggestions { companions: [fluke], others_at_most: 0.909090910 }
+}
+
 test "sweeps come at multiples of the new interval, counted from the start of the stream" {
   var counter = Counter<Text>.new(0.01)
   counter.add_times(5, ["a"])
@@ -82,6 +115,15 @@ test "a raise that dropped counts can't be undone" {
   var counter = ten_baskets()
   counter.set_error(0.2)
   expect counter.set_error(0.01) fails ErrorTooSmall { error: 0.01, at_least: 0.2 }
+}
+
+test "a raise that dropped nothing still can't be undone" {
+  var counter = Counter<Text>.new(0.001)
+  counter.add_times(10, ["a", "b"])
+  counter.set_error(0.1)
+  expect counter.survivor_count() == 3 and counter.pair_count("a", "b") == exactly(10)
+  expect counter.item_count("z") == forgotten(1)
+  expect counter.set_error(0.001) fails ErrorTooSmall { error: 0.001, at_least: 0.1 }
 }
 
 test "a setting that's lowered before the first sweep keeps rarer counts" {
@@ -123,6 +165,30 @@ test "after a sweep, the setting can be lowered as far as what was forgotten all
   expect counter.item_count("a") == Count { seen: 1, maybe_missed: 2 }
   counter.add([])
   expect counter.item_count("a") == forgotten(3)
+}
+
+test "after just one sweep, the setting can be lowered again and again" {
+  var counter = Counter<Text>.new(0.1)
+  counter.add_times(19, [])
+  counter.set_error(0.055)
+  counter.add_times(18, [])
+  counter.set_error(0.028)
+  counter.add_times(34, [])
+  expect counter.baskets == 71 and counter.item_count("z") == forgotten(1)
+  counter.add([])
+  expect counter.item_count("z") == forgotten(2)
+}
+
+test "a lowering that keeps the interval is taken after many sweeps" {
+  var counter = Counter<Text>.new(0.3)
+  counter.add_times(4000, ["a", "b"])
+  expect counter.set_error(0.249999999) fails ErrorTooSmall { error: 0.249999999, at_least: 0.25 }
+  counter.set_error(0.25)
+  counter.add(["c"])
+  counter.add_times(2, [])
+  expect counter.item_count("c") == Count { seen: 1, maybe_missed: 1000 }
+  counter.add([])
+  expect counter.item_count("c") == forgotten(1001)
 }
 
 test "a setting is refused if a past sweep would be more than an interval early for it" {

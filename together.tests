@@ -13,6 +13,25 @@ fn frequent_items(counter: Counter<Text>, share: Share) -> List<List<Text>> {
   counter.frequent(share).map(found => found.items.sorted())
 }
 
+fn range_text(at_least: Fraction, at_most: Fraction) -> Text {
+  low = at_least.text().without_trailing_zeros()
+  if at_least == at_most { low } else { "{low} to {at_most.text().without_trailing_zeros()}" }
+}
+
+// One line for each association, in alphabetical order, since ties may come in any.
+fn lines(associations: [Association<Text>]) -> List<Text> {
+  expect associations.map(found => -found.lift.at_least.units).is_sorted()
+  associations
+    .map(found => {
+      items = "{found.given.sorted().join(", ")} -> {found.companion}"
+      reliability = range_text(found.reliability.at_least, found.reliability.at_most)
+      lift = range_text(found.lift.at_least, found.lift.at_most)
+      mark = if found.is_certain { "certain" } else { "maybe" }
+      "{items}: count {found.count}, reliability {reliability}, lift {lift}, {mark}"
+    })
+    .sorted()
+}
+
 // Every report has x64, and hdr with nvidia always gives black.
 fn crash_reports() -> Counter<Text> {
   var crashes = Counter<Text>.new(0.01)
@@ -141,6 +160,13 @@ test "a share has to exceed the error setting" {
   expect counter.frequent(0) fails ShareTooSmall { share: 0, error: 0.1 }
   expect counter.frequent(0.1) fails ShareTooSmall { share: 0.1, error: 0.1 }
   expect counter.frequent(0.100000001).is_empty()
+}
+
+test "no combination is above a share of 1" {
+  var counter = Counter<Text>.new(0.01)
+  counter.add_times(3, ["a", "b"])
+  expect frequent_items(counter, 0.999999999) == [["a", "b"]]
+  expect counter.frequent(1).is_empty()
 }
 
 test "a share just above the error setting can list a pair that was seen once" {
