@@ -16,7 +16,7 @@ pub ErrorTooSmall is Shown {
 // frees their memory. Lowering it can't bring any back, so after the first sweep it can't go far.
 pub fn Counter.set_error(edit self, error: ErrorShare) fails ErrorTooSmall {
   spec forgotten = old @combinations.counts.sweeps
-  spec interval = shares.baskets_per_miss(error)
+  spec interval = shares.interval_of(error)
 
   claim fails == not (old self).allows(error)
   claim if error >= old @error or forgotten == 0 { succeeds }
@@ -50,7 +50,7 @@ pub fn Counter.set_error(edit self, error: ErrorShare) fails ErrorTooSmall {
   if error < at_least { fail ErrorTooSmall { error, at_least } }
 
   proof if error < @error {
-    shares.smaller_error_allows_fewer_misses(error, @error, @baskets)
+    shares.smaller_error_has_fewer_intervals(error, @error, @baskets)
   }
 
   @was_lowered_late = proof_only(@was_lowered_late or error < @error and forgotten > 0)
@@ -69,7 +69,7 @@ pub fn Counter.set_error(edit self, error: ErrorShare) fails ErrorTooSmall {
 // Whether what's forgotten is within this setting's share, and no sweep came too early for it.
 spec fn Counter.allows(self, error: ErrorShare) -> Bool {
   @combinations.counts.sweeps * shares.whole <= error.units * @baskets
-    and shares.baskets_per_miss(error) <= @longest_interval
+    and shares.interval_of(error) <= @longest_interval
 }
 
 fn Counter.smallest_error(self) -> ErrorShare {

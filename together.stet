@@ -93,15 +93,15 @@ pub type Counter<Item: Key + Copy + Owned> {
   claim @accepted.largest_basket() <= @max_basket_size
   claim @combinations.has_no_unused_ids()
 
-spec fn Counter.interval(self) -> Int { shares.baskets_per_miss(@error) }
+spec fn Counter.interval(self) -> Int { shares.interval_of(@error) }
 
 spec fn Counter.workload(self) -> Workload {
   Workload {
     baskets: @baskets,
     per_basket: groups_among(@accepted.largest_basket()),
-    window: @interval(),
-    longest_window: @longest_interval,
-    was_put_off: @was_lowered_late,
+    interval: @interval(),
+    longest_interval: @longest_interval,
+    was_lowered_late: @was_lowered_late,
   }
 }
 
@@ -195,7 +195,7 @@ fn sweep_if_due<Item: Key + Copy + Owned>(
   baskets: Size,
   error: ErrorShare,
 ) {
-  spec interval = shares.baskets_per_miss(error)
+  spec interval = shares.interval_of(error)
 
   claim kept.counts.sweeps == max(old kept.counts.sweeps, baskets / interval)
   claim if baskets / interval <= old kept.counts.sweeps {
@@ -216,7 +216,7 @@ fn sweep_if_due<Item: Key + Copy + Owned>(
       == if before.at_most() > kept.counts.sweeps { before } else { kept.counts.forgotten() }
   }
 
-  due = baskets / shares.baskets_per_miss(error)
+  due = baskets / shares.interval_of(error)
   if due <= kept.counts.sweeps { return }
   kept.sweep_to(due)
   if due > 1 {
@@ -321,16 +321,16 @@ pub fn Counter.frequent(self, share: Share) -> List<Combination<Item>> fails Sha
 
 // The number of items, pairs and triples that are held in memory.
 pub fn Counter.survivor_count(self) -> Size {
-  spec window = @interval()
-  spec per_window = groups_among(@accepted.largest_basket()) * window
+  spec interval = @interval()
+  spec per_interval = groups_among(@accepted.largest_basket()) * interval
 
   // Memory grows only with the logarithm of the stream's length, and one-offs don't build up at
   // all.
   claim @combinations.counts.survivors.size
     <= result
-    <= per_window * (1 + binary_digits(@baskets / window))
+    <= per_interval * (1 + binary_digits(@baskets / interval))
   claim result
-    <= per_window * (if @was_lowered_late { 2 } else { 1 }) + @combinations.counts.repeated()
+    <= per_interval * (if @was_lowered_late { 2 } else { 1 }) + @combinations.counts.repeated()
 
   // Nothing else that a counter stores can grow any larger.
   claim @combinations.ids.by_item.size <= @combinations.ids.items.size <= result

@@ -16,21 +16,21 @@ pub type Lift = Fraction where it >= 0
 // The `units` of a share of 1.
 pub const whole = 1_000_000_000
 
-// The fewest baskets of which one is no more than this share.
-pub fn baskets_per_miss(error: ErrorShare) -> Int {
+// The baskets from one sweep to the next. They're the fewest of which one is within this share.
+pub fn interval_of(error: ErrorShare) -> Int {
   claim (result - 1) * error.units < whole <= result * error.units
 
   whole.ceil_div(error.units)
 }
 
-pub proof fn smaller_error_allows_fewer_misses(
+pub proof fn smaller_error_has_fewer_intervals(
   smaller: ErrorShare,
   larger: ErrorShare,
   baskets: Int,
 ) {
   require smaller <= larger, baskets >= 0
 
-  claim baskets / baskets_per_miss(smaller) <= baskets / baskets_per_miss(larger)
+  claim baskets / interval_of(smaller) <= baskets / interval_of(larger)
 }
 
 // The largest count that's no more than this share of the total.

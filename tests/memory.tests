@@ -5,14 +5,14 @@ import tasks
 import together { Counter, ErrorShare, ErrorTooSmall }
 
 // The error, how many baskets come between two sweeps, and the counts that one basket updates.
-table Setting | error: ErrorShare | window: Int | basket_size: Int | groups: Int {
-  coarsest    | 0.999999999       | 2           | 2                | 3
-  uneven      | 0.3               | 4           | 7                | 63
-  coarse      | 0.1               | 10          | 5                | 25
-  fine        | 0.01              | 100         | 3                | 7
+table Setting | error: ErrorShare | interval: Int | basket_size: Int | groups: Int {
+  coarsest    | 0.999999999       | 2             | 2                | 3
+  uneven      | 0.3               | 4             | 7                | 63
+  coarse      | 0.1               | 10            | 5                | 25
+  fine        | 0.01              | 100           | 3                | 7
 }
 
-const windows = 64
+const intervals = 64
 
 // Baskets with different numbers have no item in common.
 fn Setting.basket(self, number: Int) -> List<Int> {
@@ -20,7 +20,7 @@ fn Setting.basket(self, number: Int) -> List<Int> {
 }
 
 fn Setting.limit(self, baskets: Int) -> Int {
-  @groups * @window * (1 + (baskets / @window).bit_width())
+  @groups * @interval * (1 + (baskets / @interval).bit_width())
 }
 
 // Checks the limit after every basket, and returns the most counts that were ever held.
@@ -37,23 +37,23 @@ fn Setting.peak(self, stream: [List<Int>]) -> Int {
 
 test "one-off baskets are only held until the next sweep" {
   setting = each(Setting.all)
-  stream = List.filled_by(windows * setting.window, number => setting.basket(number))
-  expect setting.peak(stream) == setting.groups * (setting.window - 1)
+  stream = List.filled_by(intervals * setting.interval, number => setting.basket(number))
+  expect setting.peak(stream) == setting.groups * (setting.interval - 1)
 }
 
 test "baskets that come back too slowly never build up" {
   setting = each(Setting.all)
-  stream = List.filled_by(windows * setting.window, at => setting.basket(at % setting.window))
-  expect setting.peak(stream) == setting.groups * (setting.window - 1)
+  stream = List.filled_by(intervals * setting.interval, at => setting.basket(at % setting.interval))
+  expect setting.peak(stream) == setting.groups * (setting.interval - 1)
 }
 
 test "baskets that repeat just enough to last until the end come near the limit" {
   setting = each(Setting.all)
-  length = windows * setting.window - 1
+  length = intervals * setting.interval - 1
   var stream = List<List<Int>>()
   while stream.size < length {
-    windows_left = windows - stream.size / setting.window
-    stream.grow_by(windows_left, setting.basket(stream.size))
+    intervals_left = intervals - stream.size / setting.interval
+    stream.grow_by(intervals_left, setting.basket(stream.size))
   }
 
   expect setting.peak(stream[..length]) > setting.limit(length) / 3
@@ -62,7 +62,7 @@ test "baskets that repeat just enough to last until the end come near the limit"
 test "a few common items among many rare ones stay within the limit" {
   setting = each(Setting.all)
   var rng = random.new(each(0..3)), stream = List<List<Int>>()
-  for _ in 0..windows * setting.window {
+  for _ in 0..intervals * setting.interval {
     stream.push(List.filled_by(setting.basket_size, _ => rng.below(2 << rng.below(12))))
   }
 
@@ -78,14 +78,14 @@ fn lower_fully(edit counter: Counter<Int>) {
 
 // The limit on memory at the counter's current setting, if each basket has one item.
 fn limit_for_singles(counter: Counter<Int>) -> Int {
-  window = 1_000_000_000.ceil_div(counter.error.units)
-  window * (1 + (counter.baskets / window).bit_width())
+  interval = 1_000_000_000.ceil_div(counter.error.units)
+  interval * (1 + (counter.baskets / interval).bit_width())
 }
 
 test "lowering the setting again and again can't put off sweeps until one-offs pass the limit" {
   setting = each(Setting.all)
   var counter = Counter<Int>.new(setting.error)
-  for _ in 0..each(1, 3, 7, 100) * setting.window { counter.add([]) }
+  for _ in 0..each(1, 3, 7, 100) * setting.interval { counter.add([]) }
   for item in 0..2000 {
     lower_fully(edit counter)
     counter.add([item])
@@ -130,8 +130,8 @@ fn expect_at_most_in_use(bytes: Int) {
   expect rest.size > 0
 }
 
-// Feeds in three windows of baskets with new items, each of them `repeats` times in a row. Returns
-// the most counts that were held during the last window.
+// Feeds in three intervals of baskets with new items, each of them `repeats` times in a row.
+// Returns the most counts that were held during the last interval.
 fn run_phase(edit counter: Counter<Int>, basket_size: Int, repeats: Int) -> Int {
   var most = 0
   for at in 0..1500 {
@@ -143,7 +143,7 @@ fn run_phase(edit counter: Counter<Int>, basket_size: Int, repeats: Int) -> Int 
   most
 }
 
-test "the bytes that are held follow the counts of the last window, whatever came before it" {
+test "the bytes that are held follow the counts of the last interval, whatever came before it" {
   earlier_size = each(1, 4, 8)
   later_size = each(0, 1, 2, 4)
   repeats = each(1, 2)
