@@ -15,16 +15,16 @@ pub ErrorTooSmall is Shown {
 // Raising the setting always succeeds. It at once drops the counts that are then too rare, and
 // frees their memory. Lowering it can't bring any back, so after the first sweep it can't go far.
 pub fn Counter.set_error(edit self, error: ErrorShare) fails ErrorTooSmall {
-  spec forgotten = old @combinations.counts.sweeps
+  spec old_cutoff = old @combinations.counts.cutoff
   spec interval = shares.interval_of(error)
 
   claim fails == not (old self).allows(error)
-  claim if error >= old @error or forgotten == 0 { succeeds }
+  claim if error >= old @error or old_cutoff == 0 { succeeds }
   claim if fails or error == old @error { identical(self, old self) }
   claim if succeeds { @error == error }
   claim @baskets == old @baskets and @max_basket_size == old @max_basket_size
   claim @accepted.baskets == old @accepted.baskets
-  claim @was_lowered_late == (old @was_lowered_late or @error < old @error and forgotten > 0)
+  claim @was_lowered_late == (old @was_lowered_late or @error < old @error and old_cutoff > 0)
 
   // A count that's still held is as it was, and lowering the setting drops none.
   claim every a: Item, b: Item, c: Item {
@@ -32,16 +32,16 @@ pub fn Counter.set_error(edit self, error: ErrorShare) fails ErrorTooSmall {
     if count.seen > 0 or error < old @error { count == (old self).triple_count(a, b, c) }
   }
 
-  // A count is forgotten exactly when its upper bound is no more than the number of sweeps.
+  // A count is forgotten exactly when its upper bound is no more than the cutoff.
   claim if succeeds {
     every a: Item, b: Item, c: Item {
       before = (old self).triple_count(a, b, c)
       count = @triple_count(a, b, c)
-      sweeps = max(forgotten, @baskets / interval)
-      if before.at_most() > sweeps {
+      cutoff = max(old_cutoff, @baskets / interval)
+      if before.at_most() > cutoff {
         count == before
       } else {
-        count.seen == 0 and count.maybe_missed == sweeps
+        count.seen == 0 and count.maybe_missed == cutoff
       }
     }
   }
@@ -53,7 +53,7 @@ pub fn Counter.set_error(edit self, error: ErrorShare) fails ErrorTooSmall {
     shares.smaller_error_has_fewer_intervals(error, @error, @baskets)
   }
 
-  @was_lowered_late = proof_only(@was_lowered_late or error < @error and forgotten > 0)
+  @was_lowered_late = proof_only(@was_lowered_late or error < @error and old_cutoff > 0)
   is_raise = error > @error
   @error = error
   sweep_if_due(edit @combinations, edit @longest_interval, @baskets, error)
@@ -68,7 +68,7 @@ pub fn Counter.set_error(edit self, error: ErrorShare) fails ErrorTooSmall {
 
 // Whether what's forgotten is within this setting's share, and no sweep came too early for it.
 spec fn Counter.allows(self, error: ErrorShare) -> Bool {
-  @combinations.counts.sweeps * shares.whole <= error.units * @baskets
+  @combinations.counts.cutoff * shares.whole <= error.units * @baskets
     and shares.interval_of(error) <= @longest_interval
 }
 
@@ -76,8 +76,8 @@ fn Counter.smallest_error(self) -> ErrorShare {
   claim every error: ErrorShare { (error >= result) == @allows(error) }
 
   // With less, a forgotten count's bounds would be too far apart, and it might be a frequent one.
-  sweeps = @combinations.counts.sweeps
-  for_bounds = if sweeps == 0 { 0 } else { shares.rounded_up(sweeps, @baskets) }
+  cutoff = @combinations.counts.cutoff
+  for_bounds = if cutoff == 0 { 0 } else { shares.rounded_up(cutoff, @baskets) }
 
   // Each lowering puts off the next sweep, so a series of them could let one-offs pile up forever.
   for_memory = shares.rounded_up(1, @longest_interval)

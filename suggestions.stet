@@ -109,7 +109,7 @@ spec fn Counter.is_tight_limit(self, a: Item, b: Item, share: Share, limit: Shar
   opaque
   given_at_most = @combinations.count(a, b, b).at_most()
   if limit <= share { return limit == share }
-  shares.is_rounded_up(limit, @combinations.counts.sweeps, given_at_most)
+  shares.is_rounded_up(limit, @combinations.counts.cutoff, given_at_most)
     and (limit.units - 1) * @accepted.true_count(a, b, b) <= @error.units * @baskets
 }
 

@@ -72,9 +72,9 @@ pub type Counter<Item: Key + Copy + Owned> {
   was_lowered_late: ProofOnly<Bool>,  // Whether the setting has been lowered since the first sweep.
 }
   claim @baskets == @accepted.baskets.size
-  claim @combinations.counts.sweeps >= @baskets / @interval()
-  claim @was_lowered_late or @combinations.counts.sweeps == @baskets / @interval()
-  claim @combinations.counts.sweeps * shares.whole <= @error.units * @baskets
+  claim @combinations.counts.cutoff >= @baskets / @interval()
+  claim @was_lowered_late or @combinations.counts.cutoff == @baskets / @interval()
+  claim @combinations.counts.cutoff * shares.whole <= @error.units * @baskets
   // Every true count lies within its bounds, even if it has been dropped.
   claim every a: Item, b: Item, c: Item {
     count = @combinations.count(a, b, c)
@@ -88,7 +88,7 @@ pub type Counter<Item: Key + Copy + Owned> {
   }
   // The limit on memory follows from these.
   claim @interval() <= @longest_interval
-  claim @combinations.counts.sweeps > 1 or @longest_interval == shares.whole
+  claim @combinations.counts.cutoff > 1 or @longest_interval == shares.whole
   claim @workload().accounts_for(@combinations.counts)
   claim @accepted.largest_basket() <= @max_basket_size
   claim @combinations.has_no_unused_ids()
@@ -132,17 +132,17 @@ pub fn Counter.add(edit self, basket: [Item]) fails Oversized {
   claim @was_lowered_late == old @was_lowered_late
 
   // A count goes up by one if the basket has its items, and is else unchanged. It's forgotten
-  // exactly when its upper bound is then no more than the number of sweeps.
+  // exactly when its upper bound is then no more than the cutoff.
   claim if succeeds {
     every a: Item, b: Item, c: Item {
       before = (old self).triple_count(a, b, c)
       count = @triple_count(a, b, c)
       has_appeared = basket.has(a) and basket.has(b) and basket.has(c)
-      sweeps = max(old @combinations.counts.sweeps, @baskets / @interval())
-      if before.at_most() + (if has_appeared { 1 } else { 0 }) > sweeps {
+      cutoff = max(old @combinations.counts.cutoff, @baskets / @interval())
+      if before.at_most() + (if has_appeared { 1 } else { 0 }) > cutoff {
         count.follows(before, has_appeared)
       } else {
-        count.seen == 0 and count.maybe_missed == sweeps
+        count.seen == 0 and count.maybe_missed == cutoff
       }
     }
   }
@@ -184,11 +184,11 @@ pub fn Counter.add(edit self, basket: [Item]) fails Oversized {
   proof memory.sweep_is_accounted_for(work, recorded, @workload(), @combinations.counts)
 
   // An importer's proof, for its own item type, is much quicker with these steps.
-  prove @combinations.counts.sweeps == max(old @combinations.counts.sweeps, @baskets / @interval())
+  prove @combinations.counts.cutoff == max(old @combinations.counts.cutoff, @baskets / @interval())
   proof combinations.rare_counts_are_forgotten(@combinations)
 }
 
-// One sweep is due for each whole interval of the stream, so a raised setting can make many due.
+// The cutoff goes up by one for each whole interval of the stream, so a raise can move it far.
 fn sweep_if_due<Item: Key + Copy + Owned>(
   edit kept: Combinations<Item>,
   edit longest_interval: Int,
@@ -197,27 +197,27 @@ fn sweep_if_due<Item: Key + Copy + Owned>(
 ) {
   spec interval = shares.interval_of(error)
 
-  claim kept.counts.sweeps == max(old kept.counts.sweeps, baskets / interval)
-  claim if baskets / interval <= old kept.counts.sweeps {
+  claim kept.counts.cutoff == max(old kept.counts.cutoff, baskets / interval)
+  claim if baskets / interval <= old kept.counts.cutoff {
     identical(kept, old kept) and longest_interval == old longest_interval
   }
 
-  claim kept.counts.sweeps == old kept.counts.sweeps
-    or kept.counts.sweeps * shares.whole <= error.units * baskets
-      and kept.counts.sweeps * interval <= baskets
-      and (kept.counts.sweeps - 1) * longest_interval <= baskets
+  claim kept.counts.cutoff == old kept.counts.cutoff
+    or kept.counts.cutoff * shares.whole <= error.units * baskets
+      and kept.counts.cutoff * interval <= baskets
+      and (kept.counts.cutoff - 1) * longest_interval <= baskets
   claim min(interval, old longest_interval) <= longest_interval <= old longest_interval
-  claim kept.counts.sweeps > 1 or longest_interval == old longest_interval
+  claim kept.counts.cutoff > 1 or longest_interval == old longest_interval
   claim kept.counts.grew_by_at_most(old kept.counts, 0)
   claim if (old kept).has_no_unused_ids() { kept.has_no_unused_ids() }
   claim every a: Item, b: Item, c: Item {
     before = (old kept).count(a, b, c)
     kept.count(a, b, c)
-      == if before.at_most() > kept.counts.sweeps { before } else { kept.counts.forgotten() }
+      == if before.at_most() > kept.counts.cutoff { before } else { kept.counts.forgotten() }
   }
 
   due = baskets / shares.interval_of(error)
-  if due <= kept.counts.sweeps { return }
+  if due <= kept.counts.cutoff { return }
   kept.sweep_to(due)
   if due > 1 {
     longest_interval = min(longest_interval, baskets / (due - 1))
@@ -312,7 +312,7 @@ pub fn Counter.frequent(self, share: Share) -> List<Combination<Item>> fails Sha
   threshold = shares.part_of(@baskets, share)
 
   // Whatever was dropped is at or under the threshold.
-  prove @combinations.counts.sweeps <= threshold
+  prove @combinations.counts.cutoff <= threshold
   var found = @combinations.above(threshold)
 
   found.sort_by(combination => -combination.count.seen)

@@ -70,7 +70,7 @@ fn Combinations.group_of(self, a: Item, b: Item, c: Item) -> Group? {
 // The upper bound of a pair, or of an item, is at least that of the same with one more item.
 pub proof fn parts_outlast_combinations<Item: Key + Copy + Owned>(kept: Combinations<Item>) {
   claim every a: Item, b: Item, c: Item {
-    kept.counts.sweeps <= kept.count(a, b, c).at_most() <= kept.count(a, b, b).at_most()
+    kept.counts.cutoff <= kept.count(a, b, c).at_most() <= kept.count(a, b, b).at_most()
   }
 }
 
@@ -86,17 +86,17 @@ pub proof fn parts_of_survivors_survive<Item: Key + Copy + Owned>(
   claim kept.count(c, c, c).seen > 0
 }
 
-// No count is held unless its upper bound is more than the number of sweeps.
+// No count is held unless its upper bound is more than the cutoff.
 pub proof fn rare_counts_are_forgotten<Item: Key + Copy + Owned>(kept: Combinations<Item>) {
   claim every a: Item, b: Item, c: Item {
     count = kept.count(a, b, c)
-    count.at_most() > kept.counts.sweeps or count == kept.counts.forgotten()
+    count.at_most() > kept.counts.cutoff or count == kept.counts.forgotten()
   }
 }
 
 // Counts one appearance of each combination in the basket.
 pub fn Combinations.record(edit self, basket: Set<Item>) {
-  claim @counts.sweeps == old @counts.sweeps
+  claim @counts.cutoff == old @counts.cutoff
   claim @counts.grew_by_at_most(old @counts, groups.groups_among(basket.size))
   claim if (old self).has_no_unused_ids() { @has_no_unused_ids() }
   claim every a: Item, b: Item, c: Item {
@@ -117,19 +117,19 @@ pub fn Combinations.record(edit self, basket: Set<Item>) {
   groups.record_groups(edit @counts, basket_ids)
 }
 
-// Drops the combinations and the items that are too rare to matter after this many sweeps.
-pub fn Combinations.sweep_to(edit self, sweeps: Size) {
-  proved require sweeps > @counts.sweeps
-  claim @counts.sweeps == sweeps
+// Raises the cutoff, and drops the combinations and the items that can't be above it.
+pub fn Combinations.sweep_to(edit self, cutoff: Size) {
+  proved require cutoff > @counts.cutoff
+  claim @counts.cutoff == cutoff
   claim @counts.grew_by_at_most(old @counts, 0)
   claim @has_no_unused_ids()
   claim every a: Item, b: Item, c: Item {
     before = (old self).count(a, b, c)
-    @count(a, b, c) == if before.at_most() > @counts.sweeps { before } else { @counts.forgotten() }
+    @count(a, b, c) == if before.at_most() > @counts.cutoff { before } else { @counts.forgotten() }
   }
 
   held = @counts.survivors.size
-  @counts.sweep_to(sweeps)
+  @counts.sweep_to(cutoff)
   @drop_unused_ids()
   @fit_room_to(held)
 }
@@ -137,7 +137,7 @@ pub fn Combinations.sweep_to(edit self, sweeps: Size) {
 // Frees the memory that a burst has left behind. A steady stream would only fill its room again, so
 // that's kept unless most of it has gone unused since the last sweep.
 fn Combinations.fit_room_to(edit self, held: Size) {
-  claim @counts.sweeps == old @counts.sweeps
+  claim @counts.cutoff == old @counts.cutoff
   claim @counts.survivors.values() == (old @counts).survivors.values()
   claim if (old self).has_no_unused_ids() { @has_no_unused_ids() }
   claim every a: Item, b: Item, c: Item { @count(a, b, c) == (old self).count(a, b, c) }
@@ -150,7 +150,7 @@ fn Combinations.fit_room_to(edit self, held: Size) {
 
 // Frees the memory of all that has been dropped, unless new counts have filled it since.
 pub fn Combinations.free_spare_room(edit self) {
-  claim @counts.sweeps == old @counts.sweeps
+  claim @counts.cutoff == old @counts.cutoff
   claim @counts.survivors.values() == (old @counts).survivors.values()
   claim if (old self).has_no_unused_ids() { @has_no_unused_ids() }
   claim every a: Item, b: Item, c: Item { @count(a, b, c) == (old self).count(a, b, c) }
@@ -211,7 +211,7 @@ pub fn Combinations.above(self, threshold: Int) -> List<Combination<Item>> {
   claim every found in result { @agrees_with(found) and found.count.at_most() > threshold }
   claim all_differ(result)
   claim every a: Item, b: Item, c: Item {
-    if a != b and @count(a, b, c).at_most() > threshold >= @counts.sweeps {
+    if a != b and @count(a, b, c).at_most() > threshold >= @counts.cutoff {
       any found in result { found.is_of(a, b, c) }
     }
   }
@@ -224,7 +224,7 @@ pub fn Combinations.above(self, threshold: Int) -> List<Combination<Item>> {
 
     invariant every a: Item, b: Item, c: Item {
       if a != b
-          and @count(a, b, c).at_most() > threshold >= @counts.sweeps
+          and @count(a, b, c).at_most() > threshold >= @counts.cutoff
           and @group_of(a, b, c) is some(theirs) {
         _rest.has(theirs) or any found in combinations { found.is_of(a, b, c) }
       }

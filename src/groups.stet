@@ -98,7 +98,7 @@ pub fn record_groups(edit counts: LossyCounts<Group>, basket: [Id]) {
   proved require is_rising(basket)
   claim if parts_outlast_groups(old counts) { parts_outlast_groups(counts) }
   claim counts.grew_by_at_most(old counts, groups_among(basket.size))
-  claim counts.sweeps == old counts.sweeps
+  claim counts.cutoff == old counts.cutoff
   claim every group: Group {
     counts.count(group).follows((old counts).count(group), group.is_in(basket))
   }
@@ -123,7 +123,7 @@ pub fn record_groups(edit counts: LossyCounts<Group>, basket: [Id]) {
 fn record_groups_from(edit counts: LossyCounts<Group>, a: Id, later: [Id]) {
   proved require is_rising(later)
   claim counts.grew_by_at_most(old counts, 1 + later.size + pairs_among(later.size))
-  claim counts.sweeps == old counts.sweeps
+  claim counts.cutoff == old counts.cutoff
   claim every group: Group {
     is_counted = match group {
       :single(x) => x == a
@@ -159,7 +159,7 @@ fn record_groups_from(edit counts: LossyCounts<Group>, a: Id, later: [Id]) {
 fn record_triples(edit counts: LossyCounts<Group>, a: Id, b: Id, later: [Id]) {
   proved require is_rising(later)
   claim counts.grew_by_at_most(old counts, later.size)
-  claim counts.sweeps == old counts.sweeps
+  claim counts.cutoff == old counts.cutoff
   claim every group: Group {
     is_counted = group is :triple(x, y, z) and x == a and y == b and later.has(z)
     counts.count(group).follows((old counts).count(group), is_counted)

@@ -22,43 +22,43 @@ pub Count is Shown {
   }
 }
 
-// The appearances in the counts that were started after this many sweeps.
-pub spec fn seen_since(counts: [Count], sweep: Int) -> Int {
-  counts.sum(count => if count.maybe_missed >= sweep { count.seen } else { 0 })
+// The appearances in the counts that were started once the cutoff had reached `start`.
+pub spec fn seen_since(counts: [Count], start: Int) -> Int {
+  counts.sum(count => if count.maybe_missed >= start { count.seen } else { 0 })
 }
 
 pub type LossyCounts<K: Key + Plain> {
   pub readonly survivors: Map<K, Count>,
-  // A key that isn't a survivor has appeared at most once for each sweep.
-  pub readonly sweeps: Size,
+  // A key that isn't a survivor has appeared at most this many times.
+  pub readonly cutoff: Size,
 }
   claim every _, count in @survivors {
-    count.seen > 0 and count.maybe_missed <= @sweeps < count.at_most()
+    count.seen > 0 and count.maybe_missed <= @cutoff < count.at_most()
   }
 
-pub fn LossyCounts.new() -> LossyCounts<K> { LossyCounts { survivors: Map(), sweeps: 0 } }
+pub fn LossyCounts.new() -> LossyCounts<K> { LossyCounts { survivors: Map(), cutoff: 0 } }
 
 // The bounds of any key that isn't a survivor.
-pub fn LossyCounts.forgotten(self) -> Count { Count { seen: 0, maybe_missed: @sweeps } }
+pub fn LossyCounts.forgotten(self) -> Count { Count { seen: 0, maybe_missed: @cutoff } }
 
 pub fn LossyCounts.count(self, key: K) -> Count { @survivors.get(key) else @forgotten() }
 
-pub spec fn LossyCounts.seen_since(self, sweep: Int) -> Int {
-  seen_since(@survivors.values(), sweep)
+pub spec fn LossyCounts.seen_since(self, start: Int) -> Int {
+  seen_since(@survivors.values(), start)
 }
 
 // The number of survivors that have been seen more than once.
 pub spec fn LossyCounts.repeated(self) -> Int { @survivors.values().count(count => count.seen > 1) }
 
 pub spec fn LossyCounts.grew_by_at_most(self, earlier: LossyCounts<K>, appearances: Int) -> Bool {
-  every sweep: Int {
-    @seen_since(sweep) <= earlier.seen_since(sweep) + appearances
+  every start: Int {
+    @seen_since(start) <= earlier.seen_since(start) + appearances
   }
 }
 
 // Counts one appearance.
 pub fn LossyCounts.record(edit self, key: K) {
-  claim @sweeps == old @sweeps
+  claim @cutoff == old @cutoff
   claim every other: K { @count(other).follows((old self).count(other), other == key) }
   claim @grew_by_at_most(old self, 1)
 
@@ -67,24 +67,23 @@ pub fn LossyCounts.record(edit self, key: K) {
   count.seen += 1
 }
 
-// Brings the number of sweeps up to this in one pass, and drops the keys that can't have appeared
-// more than once for each.
-pub fn LossyCounts.sweep_to(edit self, sweeps: Size) {
-  proved require sweeps > @sweeps
-  claim @sweeps == sweeps
+// Raises the cutoff, however far, and in one pass drops the keys that can't be above it.
+pub fn LossyCounts.sweep_to(edit self, cutoff: Size) {
+  proved require cutoff > @cutoff
+  claim @cutoff == cutoff
   claim @grew_by_at_most(old self, 0)
   claim every key: K {
     before = (old self).count(key)
-    @count(key) == if before.at_most() > @sweeps { before } else { @forgotten() }
+    @count(key) == if before.at_most() > @cutoff { before } else { @forgotten() }
   }
 
-  @sweeps = sweeps
-  @survivors.retain((_, count) => count.at_most() > @sweeps)
+  @cutoff = cutoff
+  @survivors.retain((_, count) => count.at_most() > @cutoff)
 }
 
 // Frees the room that dropped keys have left.
 pub fn LossyCounts.shrink_to_fit(edit self) {
-  claim @sweeps == old @sweeps and @survivors == old @survivors
+  claim @cutoff == old @cutoff and @survivors == old @survivors
   claim @survivors.values() == (old @survivors).values()
 
   @survivors.shrink_to_fit()

@@ -9,20 +9,20 @@ test "a sweep drops a key that appeared once, and keeps one that appeared twice"
 
 test "a key that comes back records what it may have missed" {
   var counts = LossyCounts<Int>.new()
-  for sweeps in 1..=3 {
+  for cutoff in 1..=3 {
     counts.record(1)
-    counts.sweep_to(sweeps)
+    counts.sweep_to(cutoff)
   }
 
   counts.record(1)
   expect counts.count(1) == Count { seen: 1, maybe_missed: 3 }
 }
 
-test "many sweeps at once leave what they would one at a time" (keys: List<u8>) {
+test "one sweep to a cutoff leaves what a sweep for each step would" (keys: List<u8>) {
   var at_once = LossyCounts<u8>.new()
   for key in keys { at_once.record(key % 4) }
   var in_turn = copy at_once
-  for sweeps in 1..=3 { in_turn.sweep_to(sweeps) }
+  for cutoff in 1..=3 { in_turn.sweep_to(cutoff) }
   at_once.sweep_to(3)
   expect at_once == in_turn
 }

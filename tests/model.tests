@@ -29,7 +29,7 @@ fn interval_of(error: ErrorShare) -> Int { billion.ceil_div(error.units) }
 
 // Lossy counting of one combination alone, from the start of the stream.
 fn plain_count(past: [Step], items: [Item]) -> Count {
-  var seen = 0, maybe_missed = 0, baskets = 0, sweeps = 0, error: ErrorShare = 0.5
+  var seen = 0, maybe_missed = 0, baskets = 0, cutoff = 0, error: ErrorShare = 0.5
   for step in past {
     match step {
       :add(basket) => {
@@ -40,10 +40,10 @@ fn plain_count(past: [Step], items: [Item]) -> Count {
       :set_error(new) => if new <= replace(edit error, new) { continue }
     }
 
-    sweeps = max(sweeps, baskets / interval_of(error))
-    if seen + maybe_missed <= sweeps {
+    cutoff = max(cutoff, baskets / interval_of(error))
+    if seen + maybe_missed <= cutoff {
       seen = 0
-      maybe_missed = sweeps
+      maybe_missed = cutoff
     }
   }
 
