@@ -50,7 +50,7 @@ pub spec fn Combinations.has_no_unused_ids(self) -> Bool {
 
 // The items needn't be different, so this gives the count of a pair or a single item too.
 pub fn Combinations.count(self, a: Item, b: Item, c: Item) -> Count {
-  group = @group_of(a, b, c) else return @counts.forgotten()
+  group = @find_group(a, b, c) else return @counts.forgotten()
   @counts.count(group)
 }
 
@@ -62,8 +62,8 @@ pub fn Combinations.count_by_ids(self, a: Id, b: Id, c: Id) -> Count {
   @counts.count(Group.of(a, b, c))
 }
 
-// Returns none if one of the items has been dropped, or was never seen.
-fn Combinations.group_of(self, a: Item, b: Item, c: Item) -> Group? {
+// Looks up the items' ids. Returns none if one of them has been dropped, or was never seen.
+fn Combinations.find_group(self, a: Item, b: Item, c: Item) -> Group? {
   Group.of(try @ids.by_item.get(a), try @ids.by_item.get(b), try @ids.by_item.get(c))
 }
 
@@ -108,7 +108,7 @@ pub fn Combinations.record(edit self, basket: Set<Item>) {
 
   // A group with a new id starts out forgotten, and a group is in the basket if its items are.
   prove every a: Item, b: Item, c: Item {
-    if @group_of(a, b, c) is some(group) {
+    if @find_group(a, b, c) is some(group) {
       @counts.count(group) == (old self).count(a, b, c)
         and group.is_in(basket_ids) == (basket.has(a) and basket.has(b) and basket.has(c))
     }
@@ -190,7 +190,7 @@ proof fn items_survive<Item: Key + Copy + Owned>(
   c: Item,
 ) {
   spec survivors = kept.counts.survivors
-  claim if kept.group_of(a, b, c) is some(group) and survivors.has(group) {
+  claim if kept.find_group(a, b, c) is some(group) and survivors.has(group) {
     survivors.has(:single(kept.ids.by_item[a]))
       and survivors.has(:single(kept.ids.by_item[b]))
       and survivors.has(:single(kept.ids.by_item[c]))
@@ -225,14 +225,14 @@ pub fn Combinations.above(self, threshold: Int) -> List<Combination<Item>> {
     invariant every a: Item, b: Item, c: Item {
       if a != b
           and @count(a, b, c).at_most() > threshold >= @counts.cutoff
-          and @group_of(a, b, c) is some(theirs) {
+          and @find_group(a, b, c) is some(theirs) {
         _rest.has(theirs) or any found in combinations { found.is_of(a, b, c) }
       }
     }
 
     invariant all_differ(combinations)
     invariant every found in combinations {
-      @group_of(found.items[0], found.items[1], found.items[found.items.size - 1]) is some(theirs)
+      @find_group(found.items[0], found.items[1], found.items[found.items.size - 1]) is some(theirs)
         and not _rest.has(theirs)
     }
 
