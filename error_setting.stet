@@ -13,10 +13,10 @@ pub ErrorTooSmall is Shown {
 }
 
 // Raising the setting always succeeds. It at once drops the counts that are then too rare, and
-// frees their memory. Lowering it can't bring any back, so after the first sweep it can't go far.
+// frees their memory. Lowering it can't bring any back, so each sweep limits how far it can go.
 pub fn Counter.set_error(edit self, error: ErrorShare) fails ErrorTooSmall {
   spec old_cutoff = old @combinations.counts.cutoff
-  spec interval = shares.interval_of(error)
+  spec interval = interval_of(error)
 
   claim fails == not (old self).allows(error)
   claim if error >= old @error or old_cutoff == 0 { succeeds }
@@ -49,9 +49,7 @@ pub fn Counter.set_error(edit self, error: ErrorShare) fails ErrorTooSmall {
   at_least = @smallest_error()
   if error < at_least { fail ErrorTooSmall { error, at_least } }
 
-  proof if error < @error {
-    shares.smaller_error_has_fewer_intervals(error, @error, @baskets)
-  }
+  proof if error < @error { smaller_error_has_fewer_intervals(error, @error, @baskets) }
 
   @was_lowered_late = proof_only(@was_lowered_late or error < @error and old_cutoff > 0)
   is_raise = error > @error
@@ -64,22 +62,4 @@ pub fn Counter.set_error(edit self, error: ErrorShare) fails ErrorTooSmall {
     @workload(),
     @combinations.counts,
   )
-}
-
-// Whether what's forgotten is within this setting's share, and no sweep came too early for it.
-spec fn Counter.allows(self, error: ErrorShare) -> Bool {
-  @combinations.counts.cutoff * shares.whole <= error.units * @baskets
-    and shares.interval_of(error) <= @longest_interval
-}
-
-fn Counter.smallest_error(self) -> ErrorShare {
-  claim every error: ErrorShare { (error >= result) == @allows(error) }
-
-  // With less, a forgotten count's bounds would be too far apart, and it might be a frequent one.
-  cutoff = @combinations.counts.cutoff
-  for_bounds = if cutoff == 0 { 0 } else { shares.rounded_up(cutoff, @baskets) }
-
-  // Each lowering puts off the next sweep, so a series of them could let one-offs pile up forever.
-  for_memory = shares.rounded_up(1, @longest_interval)
-  max(for_bounds, for_memory)
 }

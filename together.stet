@@ -3,7 +3,7 @@
 
 pub module
 
-part associations, error_setting, proofs/associations, suggestions
+part associations, error_setting, proofs/associations, schedule, suggestions
 
 // An importer's release proves this again for its own items. It can't if a `proved require` calls
 // our ordinary functions, even through a spec function, since it won't assume that those return.
@@ -66,8 +66,7 @@ pub type Counter<Item: Key + Copy + Owned> {
   pub readonly max_basket_size: BasketLimit,
   pub readonly baskets: Size,  // How many have been accepted.
   combinations: Combinations<Item>,
-  // With a longer interval between sweeps, a past one would have been more than one interval early.
-  longest_interval: Int,
+  longest_interval: Int,  // A setting with a longer one is refused. See schedule.stet.
   accepted: ProofOnly<History<Item>>,
   was_lowered_late: ProofOnly<Bool>,  // Whether the setting has been lowered since the first sweep.
 }
@@ -88,12 +87,10 @@ pub type Counter<Item: Key + Copy + Owned> {
   }
   // The limit on memory follows from these.
   claim @interval() <= @longest_interval
-  claim @combinations.counts.cutoff > 1 or @longest_interval == shares.whole
+  claim @combinations.counts.cutoff > 1 or @longest_interval == longest_possible_interval
   claim @workload().accounts_for(@combinations.counts)
   claim @accepted.largest_basket() <= @max_basket_size
   claim @combinations.has_no_unused_ids()
-
-spec fn Counter.interval(self) -> Int { shares.interval_of(@error) }
 
 spec fn Counter.workload(self) -> Workload {
   Workload {
@@ -116,7 +113,7 @@ pub fn Counter.new(error: ErrorShare, max_basket_size: BasketLimit = 20) -> Coun
     max_basket_size,
     baskets: 0,
     combinations: Combinations.new(),
-    longest_interval: shares.whole,
+    longest_interval: longest_possible_interval,
     accepted: proof_only(History { baskets: [] }),
     was_lowered_late: proof_only(false),
   }
@@ -186,42 +183,6 @@ pub fn Counter.add(edit self, basket: [Item]) fails Oversized {
   // An importer's proof, for its own item type, is much quicker with these steps.
   prove @combinations.counts.cutoff == max(old @combinations.counts.cutoff, @baskets / @interval())
   proof combinations.rare_counts_are_forgotten(@combinations)
-}
-
-// The cutoff goes up by one for each whole interval of the stream, so a raise can move it far.
-fn sweep_if_due<Item: Key + Copy + Owned>(
-  edit kept: Combinations<Item>,
-  edit longest_interval: Int,
-  baskets: Size,
-  error: ErrorShare,
-) {
-  spec interval = shares.interval_of(error)
-
-  claim kept.counts.cutoff == max(old kept.counts.cutoff, baskets / interval)
-  claim if baskets / interval <= old kept.counts.cutoff {
-    identical(kept, old kept) and longest_interval == old longest_interval
-  }
-
-  claim kept.counts.cutoff == old kept.counts.cutoff
-    or kept.counts.cutoff * shares.whole <= error.units * baskets
-      and kept.counts.cutoff * interval <= baskets
-      and (kept.counts.cutoff - 1) * longest_interval <= baskets
-  claim min(interval, old longest_interval) <= longest_interval <= old longest_interval
-  claim kept.counts.cutoff > 1 or longest_interval == old longest_interval
-  claim kept.counts.grew_by_at_most(old kept.counts, 0)
-  claim if (old kept).has_no_unused_ids() { kept.has_no_unused_ids() }
-  claim every a: Item, b: Item, c: Item {
-    before = (old kept).count(a, b, c)
-    kept.count(a, b, c)
-      == if before.at_most() > kept.counts.cutoff { before } else { kept.counts.forgotten() }
-  }
-
-  due = baskets / shares.interval_of(error)
-  if due <= kept.counts.cutoff { return }
-  kept.sweep_to(due)
-  if due > 1 {
-    longest_interval = min(longest_interval, baskets / (due - 1))
-  }
 }
 
 // It stops at the first item too many, so that a huge basket takes no more memory than a full one.

@@ -16,23 +16,6 @@ pub type Lift = Fraction where it >= 0
 // The `units` of a share of 1.
 pub const whole = 1_000_000_000
 
-// The baskets from one sweep to the next. They're the fewest of which one is within this share.
-pub fn interval_of(error: ErrorShare) -> Int {
-  claim (result - 1) * error.units < whole <= result * error.units
-
-  whole.ceil_div(error.units)
-}
-
-pub proof fn smaller_error_has_fewer_intervals(
-  smaller: ErrorShare,
-  larger: ErrorShare,
-  baskets: Int,
-) {
-  require smaller <= larger, baskets >= 0
-
-  claim baskets / interval_of(smaller) <= baskets / interval_of(larger)
-}
-
 // The largest count that's no more than this share of the total.
 pub fn part_of(total: Int, share: Share) -> Int {
   require total >= 0

@@ -1,8 +1,3 @@
-expect interval_of(0.001) == 1000
-expect interval_of(0.3) == 4
-expect interval_of(0.000000001) == 1_000_000_000
-expect interval_of(0.999999999) == 2
-
 // In floats, 0.57 * 100 is just under 57.
 expect part_of(100, 0.57) == 57
 expect part_of(100, 0.569999999) == 56
