@@ -3,7 +3,8 @@
 
 pub module
 
-part associations, error_setting, proofs/associations, schedule, suggestions
+part associations, error_setting, schedule, suggestions
+part proofs/associations, proofs/together
 
 // An importer's release proves this again for its own items. It can't if a `proved require` calls
 // our ordinary functions, even through a spec function, since it won't assume that those return.
@@ -147,38 +148,17 @@ pub fn Counter.add(edit self, basket: [Item]) fails Oversized {
   @combinations.record(different_items(basket, @max_basket_size))
   @baskets += 1
   @accepted = proof_only(History { baskets: @accepted.baskets + [basket] })
-
-  // A true count grows just as its bounds did, and a sweep can then only widen them.
-  proof {
-    prove every a: Item, b: Item, c: Item {
-      has_appeared = basket.has(a) and basket.has(b) and basket.has(c)
-      @accepted.true_count(a, b, c)
-          == (old @accepted).true_count(a, b, c) + (if has_appeared { 1 } else { 0 })
-        and @combinations.count(a, b, c).follows((old @combinations).count(a, b, c), has_appeared)
-    }
-
-    prove every a: Item, b: Item, c: Item {
-      count = @combinations.count(a, b, c)
-      count.seen <= @accepted.true_count(a, b, c) <= count.at_most()
-    }
-
-    combinations.parts_outlast_combinations(@combinations)
-    prove every a: Item, b: Item, c: Item {
-      @combinations.count(a, b, c).at_most() - @accepted.true_count(a, b, c)
-        >= @combinations.count(a, b, b).at_most() - @accepted.true_count(a, b, b)
-    }
-  }
-
-  spec recorded = @combinations.counts
-  spec work = @workload()
-  proof {
-    groups.more_items_have_more_groups((old @accepted).largest_basket(), @accepted.largest_basket())
-    groups.more_items_have_more_groups(count_different(basket), @accepted.largest_basket())
-    memory.basket_is_accounted_for((old self).workload(), old @combinations.counts, work, recorded)
-  }
-
+  spec recorded = @combinations
   sweep_if_due(edit @combinations, edit @longest_interval, @baskets, @error)
-  proof memory.sweep_is_accounted_for(work, recorded, @workload(), @combinations.counts)
+
+  // Recording keeps the bounds and the limit on memory, and a sweep only widens and drops counts.
+  proof {
+    recording_keeps_bounds(old self, basket, recorded, @accepted)
+    combinations.parts_outlast_combinations(recorded)
+    work = Workload { ..@workload(), longest_interval: old @longest_interval }
+    recording_is_accounted_for(old self, basket, recorded, work)
+    memory.sweep_is_accounted_for(work, recorded.counts, @workload(), @combinations.counts)
+  }
 
   // An importer's proof, for its own item type, is much quicker with these steps.
   prove @combinations.counts.cutoff == max(old @combinations.counts.cutoff, @baskets / @interval())
