@@ -55,7 +55,7 @@ pub fn Counter.set_error(edit self, error: ErrorShare) fails ErrorTooSmall {
   is_raise = error > @error
   @error = error
   sweep_if_due(edit @combinations, edit @longest_interval, @baskets, error)
-  if is_raise { @combinations.free_spare_room() }
+  if is_raise { @combinations.free_spare_room(after: :raise) }
   proof memory.sweep_is_accounted_for(
     (old self).workload(),
     old @combinations.counts,

@@ -30,7 +30,9 @@ pub spec fn all_differ<Item: Key + Owned>(found: [Combination<Item>]) -> Bool {
 pub type Combinations<Item: Key + Copy + Owned> {
   pub readonly ids: Ids<Item>,
   pub readonly counts: LossyCounts<Group>,
-  room: Size,  // The most counts that a sweep has found since spare memory was last freed.
+  // The most counts that a sweep has found or a raise has left, going back to the last one of
+  // them that freed memory.
+  peak: Size,
 }
   // So that a survivor's items all have ids, none of them is dropped before it is.
   claim groups.parts_outlast_groups(@counts)
@@ -39,7 +41,7 @@ pub type Combinations<Item: Key + Copy + Owned> {
   }
 
 pub fn Combinations.new() -> Combinations<Item> {
-  Combinations { ids: Ids.new(), counts: LossyCounts.new(), room: 0 }
+  Combinations { ids: Ids.new(), counts: LossyCounts.new(), peak: 0 }
 }
 
 // Whether an item is only stored while it has a count.
@@ -128,37 +130,10 @@ pub fn Combinations.sweep_to(edit self, cutoff: Size) {
     @count(a, b, c) == if before.at_most() > @counts.cutoff { before } else { @counts.forgotten() }
   }
 
-  held = @counts.survivors.size
+  found = @counts.survivors.size
   @counts.sweep_to(cutoff)
   @drop_unused_ids()
-  @fit_room_to(held)
-}
-
-// Frees the memory that a burst has left behind. A steady stream would only fill its room again, so
-// that's kept unless most of it has gone unused since the last sweep.
-fn Combinations.fit_room_to(edit self, held: Size) {
-  claim @counts.cutoff == old @counts.cutoff
-  claim @counts.survivors.values() == (old @counts).survivors.values()
-  claim if (old self).has_no_unused_ids() { @has_no_unused_ids() }
-  claim every a: Item, b: Item, c: Item { @count(a, b, c) == (old self).count(a, b, c) }
-
-  @room = max(@room, held)
-  if held >= @room / 4 { return }
-  @free_spare_room()
-  @room = held
-}
-
-// Frees the memory of all that has been dropped, unless new counts have filled it since.
-pub fn Combinations.free_spare_room(edit self) {
-  claim @counts.cutoff == old @counts.cutoff
-  claim @counts.survivors.values() == (old @counts).survivors.values()
-  claim if (old self).has_no_unused_ids() { @has_no_unused_ids() }
-  claim every a: Item, b: Item, c: Item { @count(a, b, c) == (old self).count(a, b, c) }
-
-  if @counts.survivors.size >= @room { return }
-  @counts.shrink_to_fit()
-  @ids.shrink_to_fit()
-  @room = @counts.survivors.size
+  @free_spare_room(after: :sweep(found))
 }
 
 fn Combinations.drop_unused_ids(edit self) {
@@ -168,6 +143,33 @@ fn Combinations.drop_unused_ids(edit self) {
   }
 
   @ids.retain(id => @counts.survivors.has(:single(id)))
+}
+
+// What has just happened: a sweep that found this many counts, or a raise of the error setting.
+pub type Occasion = sweep(Size) | raise
+
+// What's dropped leaves its room behind. Only this frees it, and only on these two occasions:
+// - After a sweep that found under a quarter of the peak, which means that a burst has passed. A
+//   steady stream would only fill its room again.
+// - After a raise that leaves fewer counts than the peak, since the user wants that memory now.
+pub fn Combinations.free_spare_room(edit self, after: Occasion) {
+  claim @counts.cutoff == old @counts.cutoff
+  claim @counts.survivors.values() == (old @counts).survivors.values()
+  claim if (old self).has_no_unused_ids() { @has_no_unused_ids() }
+  claim every a: Item, b: Item, c: Item { @count(a, b, c) == (old self).count(a, b, c) }
+
+  (needed, should_free) = match after {
+    :sweep(found) => (found, found < @peak / 4)
+    :raise => (@counts.survivors.size, @counts.survivors.size < @peak)
+  }
+
+  if should_free {
+    @counts.shrink_to_fit()
+    @ids.shrink_to_fit()
+    @peak = needed
+  } else {
+    @peak = max(@peak, needed)
+  }
 }
 
 // A limit on the counts is also one on the items that are stored.
