@@ -3,10 +3,6 @@
 
 part of together
 
-// Bounds on the share of the given items' baskets that also had another item. Association rules
-// call that share the confidence.
-pub data Reliability { at_least: Share, at_most: Share }
-
 // An item that accompanies the given ones. `count` is of the baskets that had them all.
 pub data Companion<Item: Owned> { item: Item, count: Count, reliability: Reliability }
 
@@ -94,9 +90,6 @@ spec fn Counter.has_narrow_range(self, a: Item, b: Item, companion: Companion<It
     and shares.is_rounded_up(range.at_most, companion.count.at_most(), given_at_most)
     and range.inner_width() * @accepted.true_count(a, b, b) <= @error.units * @baskets
 }
-
-// The range's width in a share's units, less the one that rounding may have added at each end.
-spec fn Reliability.inner_width(self) -> Int { @at_most.units - @at_least.units - 2 }
 
 // Whether this share of the given items' baskets is at least the error setting's share of them all.
 spec fn Counter.is_beyond_error(self, a: Item, b: Item, share: Share) -> Bool {
@@ -250,37 +243,4 @@ fn Counter.others_at_most(self, a: Item, b: Item, share: Share) -> Share {
   }
 
   max(share, dropped.at_most)
-}
-
-// Both ends divide by the given items' upper bound. That's right for the upper end too, because
-// whatever their bound overstates, the combination's bound overstates as well.
-fn Reliability.of(count: Count, given_at_most: Int) -> Reliability {
-  require count.at_most() <= given_at_most, given_at_most > 0
-
-  claim every share: Share {
-    (result.at_most <= share) == (count.at_most() * shares.whole <= share.units * given_at_most)
-  }
-
-  Reliability {
-    at_least: shares.rounded_down(count.seen, given_at_most),
-    at_most: shares.rounded_up(count.at_most(), given_at_most),
-  }
-}
-
-// The range covers both / given, for any true counts that fit their bounds.
-proof fn range_holds(count: Count, given_at_most: Int, both: Int, given: Int) {
-  require count.at_most() <= given_at_most, 0 < given_at_most <= Int.max_value()
-  require count.seen <= both, 0 <= given_at_most - given <= count.at_most() - both
-
-  spec range = Reliability.of(count, given_at_most)
-  claim range.at_least.units * given <= both * shares.whole <= range.at_most.units * given
-}
-
-// The range spans no more of the given items' baskets than the combination may have missed.
-proof fn range_is_narrow(count: Count, given_at_most: Int, given: Int) {
-  require count.at_most() <= given_at_most, 0 < given_at_most <= Int.max_value()
-  require 0 <= given <= given_at_most
-
-  spec width = Reliability.of(count, given_at_most).inner_width()
-  claim width * given <= count.maybe_missed * shares.whole
 }

@@ -3,8 +3,8 @@
 
 pub module
 
-part associations, error_setting, schedule, suggestions
-part proofs/associations, proofs/together
+part associations, error_setting, reliability, schedule, suggestions
+part proofs/associations, proofs/suggestions, proofs/together
 
 // An importer's release proves this again for its own items. It can't if a `proved require` calls
 // our ordinary functions, even through a spec function, since it won't assume that those return.
