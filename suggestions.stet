@@ -127,25 +127,12 @@ spec fn Counter.is_plausible(self, a: Item, b: Item, other: Item, share: Share) 
   both > 0 and shortfall < @error.units * @baskets
 }
 
-// Whether this item may be left out: it's a given one, was dropped, or is too unreliable.
-spec fn Counter.may_omit(self, a: Item, b: Item, other: Item, share: Share) -> Bool {
-  opaque
-  other == a
-    or other == b
-    or @combinations.count(a, b, other).seen == 0
-    or @accepted.accompanies_at_most(a, b, other, share)
-}
-
 fn Counter.companions(self, a: Item, b: Item, share: Share) -> List<Companion<Item>> {
   claim every found in result { @is_true_companion(a, b, found) }
   claim every found in result { @has_narrow_range(a, b, found) }
   claim every found in result { @qualifies(a, b, found.item, share) }
   claim every found in result { @is_plausible(a, b, found.item, share) }
   claim result.all_distinct(found => found.item)
-  claim every other: Item {
-    @may_omit(a, b, other, share) or any found in result { found.item == other }
-  }
-
   claim every other: Item {
     if @qualifies(a, b, other, share) {
       any found in result { found.item == other }
@@ -160,12 +147,6 @@ fn Counter.companions(self, a: Item, b: Item, share: Share) -> List<Companion<It
   for _, id in @combinations.ids.by_item {
     invariant companions.all_distinct(found => found.item)
     invariant every found in companions { not _rest.has(found.item) }
-    invariant every other: Item {
-      _rest.has(other)
-        or @may_omit(a, b, other, share)
-        or any found in companions { found.item == other }
-    }
-
     invariant every other: Item {
       if @qualifies(a, b, other, share) {
         _rest.has(other) or any found in companions { found.item == other }
@@ -188,8 +169,7 @@ fn Counter.companion(self, a_id: Id, b_id: Id, id: Id, share: Share) -> Companio
 
   claim if result is some(found) { found.item == item and @is_true_companion(a, b, found) }
   claim if result is some(found) { @has_narrow_range(a, b, found) }
-  claim if result is none { @may_omit(a, b, item, share) } else { @is_plausible(a, b, item, share) }
-
+  claim if result is not none { @is_plausible(a, b, item, share) }
   claim (result is not none) == @qualifies(a, b, item, share)
 
   count = @combinations.count_by_ids(a_id, b_id, id)
@@ -200,14 +180,11 @@ fn Counter.companion(self, a_id: Id, b_id: Id, id: Id, share: Share) -> Companio
   proof combinations.parts_outlast_combinations(@combinations)
   reliability = Reliability.of(count, given_at_most)
 
-  // The range holds for the true counts, and so does any higher limit.
+  // The range holds for the true counts, and is no wider than what was forgotten makes it.
   proof {
     with_given = @accepted.true_count(a, b, b)
     range_holds(count, given_at_most, @accepted.true_count(a, b, item), with_given)
     range_is_narrow(count, given_at_most, with_given)
-    prove if reliability.at_most <= share {
-      reliability.at_most.units * with_given <= share.units * with_given
-    }
   }
 
   if reliability.at_most <= share { return none }
@@ -216,7 +193,7 @@ fn Counter.companion(self, a_id: Id, b_id: Id, id: Id, share: Share) -> Companio
 
 fn Counter.others_at_most(self, a: Item, b: Item, share: Share) -> Share {
   claim every other: Item {
-    if other != a and other != b and @may_omit(a, b, other, share) {
+    if other != a and other != b and not @qualifies(a, b, other, share) {
       @accepted.accompanies_at_most(a, b, other, result)
     }
   }
@@ -226,19 +203,17 @@ fn Counter.others_at_most(self, a: Item, b: Item, share: Share) -> Share {
 
   given_at_most = @pair_count(a, b).at_most()
   if given_at_most == 0 { return share }
-  forgotten = @combinations.counts.forgotten()
-  dropped = Reliability.of(forgotten, given_at_most)
+  dropped = Reliability.of(@combinations.counts.forgotten(), given_at_most)
 
-  // The range of a forgotten count holds for every combination that was dropped.
+  // Whatever doesn't qualify was dropped, or else is within the share.
   proof {
-    with_given = @accepted.true_count(a, b, b)
-    prove share.units * with_given <= share.units * given_at_most
+    prove share.units * @accepted.true_count(a, b, b) <= share.units * given_at_most
     prove every other: Item {
-      if @combinations.count(a, b, other).seen == 0 {
-        @accepted.accompanies_at_most(a, b, other, dropped.at_most)
+      if other != a and other != b and not @qualifies(a, b, other, share) {
+        @accepted.accompanies_at_most(a, b, other, max(share, dropped.at_most))
       }
     } by {
-      range_holds(forgotten, given_at_most, @accepted.true_count(a, b, other), with_given)
+      higher_limit_holds(self, a, b, other, max(share, dropped.at_most))
     }
   }
 

@@ -19,3 +19,19 @@ proof fn range_is_narrow(count: Count, given_at_most: Int, given: Int) {
   spec width = Reliability.of(count, given_at_most).inner_width()
   claim width * given <= count.maybe_missed * shares.whole
 }
+
+// A true reliability is within any limit that the upper end of its range is.
+proof fn higher_limit_holds<Item: Key + Copy + Owned>(
+  counter: Counter<Item>,
+  a: Item,
+  b: Item,
+  other: Item,
+  limit: Share,
+) {
+  spec kept = counter.combinations
+
+  require kept.count(a, b, other).at_most() * shares.whole
+    <= limit.units * kept.count(a, b, b).at_most()
+
+  claim counter.accepted.accompanies_at_most(a, b, other, limit)
+}
