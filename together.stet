@@ -161,8 +161,11 @@ pub fn Counter.add(edit self, basket: [Item]) fails Oversized {
   }
 
   // An importer's proof, for its own item type, is much quicker with these steps.
-  prove @combinations.counts.cutoff == max(old @combinations.counts.cutoff, @baskets / @interval())
-  proof combinations.rare_counts_are_forgotten(@combinations)
+  proof {
+    prove @combinations.counts.cutoff
+      == max(old @combinations.counts.cutoff, @baskets / @interval())
+    combinations.rare_counts_are_forgotten(@combinations)
+  }
 }
 
 // It stops at the first item too many, so that a huge basket takes no more memory than a full one.
