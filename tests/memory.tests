@@ -3,6 +3,7 @@
 import random
 import tasks
 import together { Counter, ErrorShare, ErrorTooSmall }
+import ./one_offs { counter_with_one_offs }
 
 // The error, how many baskets come between two sweeps, and the counts that one basket updates.
 table Setting | error: ErrorShare | interval: Int | basket_size: Int | groups: Int {
@@ -34,6 +35,50 @@ fn Setting.peak(self, stream: [List<Int>]) -> Int {
 
   peak
 }
+
+// Takes the finest setting that the counter will.
+fn lower_fully(edit counter: Counter<Int>) {
+  counter.set_error(0.000000001) catch ErrorTooSmall { at_least, .. } {
+    counter.set_error(at_least)
+  }
+}
+
+// The limit on memory at the counter's current setting, if each basket has one item.
+fn limit_for_singles(counter: Counter<Int>) -> Int {
+  interval = 1_000_000_000.ceil_div(counter.error.units)
+  interval * (1 + (counter.baskets / interval).bit_width())
+}
+
+// Adds baskets of new items, each of them `repeats` times in a row. Returns the most counts that
+// were held meanwhile.
+fn add_new_items(edit counter: Counter<Int>, baskets: Int, basket_size: Int, repeats: Int) -> Int {
+  var peak = 0
+  for at in 0..baskets {
+    number = counter.baskets - at % repeats
+    counter.add(List.filled_by(basket_size, i => number * 10 + i))
+    peak = max(peak, counter.survivor_count())
+  }
+
+  peak
+}
+
+// The burst takes about 10 MB, and three counts are left in the end.
+fn counter_after_burst() -> Counter<Int> {
+  var counter = Counter<Int>.new(0.01)
+  for number in 0..100 { counter.add(List.filled_by(20, i => number * 20 + i)) }
+  for _ in 0..200 { counter.add([1, 2]) }
+  counter
+}
+
+const memory_limit = 20_000_000
+
+// A task with that limit is stopped here, unless all the rest of it is free.
+fn expect_at_most_in_use(bytes: Int) {
+  rest = List.filled(memory_limit - bytes, u8(0))
+  expect rest.size > 0
+}
+
+// The number of counts.
 
 test "one-off baskets are only held until the next sweep" {
   setting = each(Setting.all)
@@ -69,19 +114,6 @@ test "a few common items among many rare ones stay within the limit" {
   _ = setting.peak(stream)
 }
 
-// Takes the finest setting that the counter will.
-fn lower_fully(edit counter: Counter<Int>) {
-  counter.set_error(0.000000001) catch ErrorTooSmall { at_least, .. } {
-    counter.set_error(at_least)
-  }
-}
-
-// The limit on memory at the counter's current setting, if each basket has one item.
-fn limit_for_singles(counter: Counter<Int>) -> Int {
-  interval = 1_000_000_000.ceil_div(counter.error.units)
-  interval * (1 + (counter.baskets / interval).bit_width())
-}
-
 test "lowering the setting again and again can't put off sweeps until one-offs pass the limit" {
   setting = each(Setting.all)
   var counter = Counter<Int>.new(setting.error)
@@ -105,13 +137,7 @@ test "a raised setting's limit holds at once, for the stream that was hardest on
   }
 }
 
-// The burst takes about 10 MB, and three counts are left in the end.
-fn counter_after_burst() -> Counter<Int> {
-  var counter = Counter<Int>.new(0.01)
-  for number in 0..100 { counter.add(List.filled_by(20, i => number * 20 + i)) }
-  for _ in 0..200 { counter.add([1, 2]) }
-  counter
-}
+// The bytes that are held after a burst.
 
 test "counters whose bursts have passed fit in the memory of one burst and a bit" {
   survivors = tasks.isolated(tasks.Limits { memory: 30_000_000 }, () => {
@@ -122,55 +148,26 @@ test "counters whose bursts have passed fit in the memory of one burst and a bit
   expect survivors == 6 * 3
 }
 
-const memory_limit = 20_000_000
-
-// A task with that limit is stopped here, unless all the rest of it is free.
-fn expect_at_most_in_use(bytes: Int) {
-  rest = List.filled(memory_limit - bytes, u8(0))
-  expect rest.size > 0
-}
-
-// Feeds in three intervals of baskets with new items, each of them `repeats` times in a row.
-// Returns the most counts that were held during the last interval.
-fn run_phase(edit counter: Counter<Int>, basket_size: Int, repeats: Int) -> Int {
-  var most = 0
-  for at in 0..1500 {
-    number = counter.baskets - at % repeats
-    counter.add(List.filled_by(basket_size, i => number * 10 + i))
-    if at >= 1000 { most = max(most, counter.survivor_count()) }
-  }
-
-  most
-}
-
 test "the bytes that are held follow the counts of the last interval, whatever came before it" {
   earlier_size = each(1, 4, 8)
   later_size = each(0, 1, 2, 4)
   repeats = each(1, 2)
   tasks.isolated(tasks.Limits { memory: memory_limit }, () => {
     var counter = Counter<Int>.new(0.002)
-    _ = run_phase(edit counter, earlier_size, repeats)
-    allowed = 20_000 + 1000 * run_phase(edit counter, later_size, repeats)
-    expect_at_most_in_use(allowed)
+    interval = 500
+    _ = add_new_items(edit counter, 3 * interval, earlier_size, repeats)
+    _ = add_new_items(edit counter, 2 * interval, later_size, repeats)
+    latest_peak = add_new_items(edit counter, interval, later_size, repeats)
+    expect_at_most_in_use(20_000 + 1000 * latest_peak)
     expect counter.baskets == 3000  // This keeps the counter until it has been measured.
   })
 }
 
-test "the memory of what a raise has dropped is back by the next sweep" {
-  tasks.isolated(tasks.Limits { memory: memory_limit }, () => {
-    var counter = Counter<Int>.new(0.000001)
-    for number in 0..20_000 { counter.add([-1, number]) }
-    counter.set_error(0.1)
-    for _ in 0..10 { counter.add([-1]) }
-    expect_at_most_in_use(21_000)
-    expect counter.survivor_count() == 1
-  })
-}
+// The bytes that are held after a raise.
 
 test "the memory of what a raise has dropped is back when it returns" {
   tasks.isolated(tasks.Limits { memory: memory_limit }, () => {
-    var counter = Counter<Int>.new(0.000001)
-    for number in 0..20_000 { counter.add([-1, number]) }
+    var counter = counter_with_one_offs(0.000001, 20_000)
     expect counter.survivor_count() == 40_001
     counter.set_error(0.1)
     expect_at_most_in_use(21_000)
@@ -180,6 +177,26 @@ test "the memory of what a raise has dropped is back when it returns" {
     counter.add([-1, 5])
     expect "{counter.item_count(-1)}" == "20001" and "{counter.item_count(5)}" == "1 to 2001"
     expect "{counter.pair_count(-1, 5)}" == "1 to 2001"
+  })
+}
+
+test "the memory that a raise has freed stays free as the stream goes on" {
+  tasks.isolated(tasks.Limits { memory: memory_limit }, () => {
+    var counter = counter_with_one_offs(0.000001, 20_000)
+    counter.set_error(0.1)
+    for _ in 0..10 { counter.add([-1]) }
+    expect_at_most_in_use(21_000)
+    expect counter.survivor_count() == 1
+  })
+}
+
+test "a raise that drops nothing frees what the last sweep dropped" {
+  tasks.isolated(tasks.Limits { memory: memory_limit }, () => {
+    var counter = counter_with_one_offs(0.001, 1000)
+    expect counter.survivor_count() == 1
+    counter.set_error(0.0011)
+    expect_at_most_in_use(21_000)
+    expect counter.survivor_count() == 1
   })
 }
 
@@ -197,11 +214,7 @@ test "after any raise, the bytes that are held follow the counts that are left" 
   tasks.isolated(tasks.Limits { memory: memory_limit }, () => {
     var counter = Counter<Int>.new(0.0009)
     for phase in phases {
-      for at in 0..100 * phase.hundreds {
-        number = counter.baskets - at % phase.repeats
-        counter.add(List.filled_by(phase.basket_size, i => number * 10 + i))
-      }
-
+      _ = add_new_items(edit counter, 100 * phase.hundreds, phase.basket_size, phase.repeats)
       before = counter.error
       match phase.change {
         :keep => {}
@@ -217,16 +230,5 @@ test "after any raise, the bytes that are held follow the counts that are left" 
     }
 
     expect counter.baskets == 100 * phases.sum(phase => phase.hundreds)
-  })
-}
-
-test "a raise that drops nothing frees what the last sweep dropped" {
-  tasks.isolated(tasks.Limits { memory: memory_limit }, () => {
-    var counter = Counter<Int>.new(0.001)
-    for number in 0..1000 { counter.add([-1, number]) }
-    expect counter.survivor_count() == 1
-    counter.set_error(0.0011)
-    expect_at_most_in_use(21_000)
-    expect counter.survivor_count() == 1
   })
 }

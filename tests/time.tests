@@ -3,6 +3,7 @@
 
 import tasks
 import together { Count, Counter, ErrorShare, Oversized }
+import ./one_offs { counter_with_one_offs }
 
 test "a long item doesn't slow down a suggestion for each other item that's held" {
   var counter = Counter<Text>.new(0.0001)
@@ -91,13 +92,6 @@ test "a long item isn't read for the associations that aren't listed" {
   for n in 0..500 { counter.add([long, "tag-{n}"]) }
   limits = tasks.Limits { cpu: :total(2us * counter.survivor_count()) }
   expect tasks.isolated(limits, () => counter.associations(0.001, lift: 1)).is_empty()
-}
-
-// Each basket has item -1, and one that's in no other basket.
-fn counter_with_one_offs(error: ErrorShare, baskets: Int) -> Counter<Int> {
-  var counter = Counter<Int>.new(error)
-  for n in 0..baskets { counter.add([-1, n]) }
-  counter
 }
 
 test "raising the setting by a hundred thousand sweeps takes under a second" {
