@@ -77,6 +77,14 @@ test "a call's time is an item's size plus the counts that are held, and never t
   }
 }
 
+test "a long item isn't read for the associations that aren't listed" {
+  var counter = Counter<Text>.new(0.0001)
+  long = "x".repeat(100_000)
+  for n in 0..500 { counter.add([long, "tag-{n}"]) }
+  limits = tasks.Limits { cpu: :total(2us * counter.survivor_count()) }
+  expect tasks.isolated(limits, () => counter.associations(0.001, lift: 1)).is_empty()
+}
+
 test "the time to find associations grows little faster than the counts that are held" {
   var counter = Counter<Int>.new(0.000001)
   baskets = each(100, 5000)
@@ -84,14 +92,6 @@ test "the time to find associations grows little faster than the counts that are
   limits = tasks.Limits { cpu: :total(10us * counter.survivor_count()) }
   found = tasks.isolated(limits, () => counter.associations(0.000002, reliability: 0, lift: 0))
   expect found.size > counter.survivor_count()
-}
-
-test "a long item isn't read for the associations that aren't listed" {
-  var counter = Counter<Text>.new(0.0001)
-  long = "x".repeat(100_000)
-  for n in 0..500 { counter.add([long, "tag-{n}"]) }
-  limits = tasks.Limits { cpu: :total(2us * counter.survivor_count()) }
-  expect tasks.isolated(limits, () => counter.associations(0.001, lift: 1)).is_empty()
 }
 
 test "raising the setting by a hundred thousand sweeps takes under a second" {
@@ -110,32 +110,32 @@ test "raising the setting by a hundred thousand sweeps takes under a second" {
   }
 }
 
+// For an ordinary sweep, the counter has to be one basket short of its interval.
+type Step = ordinary_sweep | set_error(ErrorShare)
+
+// The counts that a copy of the counter has after a step, which is given the time of one sweep.
+fn left_after(counter: Counter<Int>, step: Step) -> Int {
+  tasks.isolated(tasks.Limits { cpu: :total(1us * counter.survivor_count() / 10) }, () => {
+    var own = copy counter
+    match step {
+      :ordinary_sweep => own.add([])
+      :set_error(error) => own.set_error(error)
+    }
+
+    own.survivor_count()
+  })
+}
+
 test "a change fits in the time of an ordinary sweep, however far the setting moves" {
   counter = counter_with_one_offs(0.0002, 4999)
-  error: ErrorShare = each(0.000000001, 0.0003, 0.01, 0.999999999)
-  limits = tasks.Limits { cpu: :total(1us * counter.survivor_count() / 10) }
-  for is_change in [false, true] {
-    left = tasks.isolated(limits, () => {
-      var own = copy counter
-      if is_change { own.set_error(error) } else { own.add([]) }
-      own.survivor_count()
-    })
-
-    expect left == if is_change and error < counter.error { counter.survivor_count() } else { 1 }
-  }
+  expect left_after(counter, :ordinary_sweep) == 1
+  expect left_after(counter, :set_error(0.000000001)) == counter.survivor_count()
+  expect left_after(counter, :set_error(each(0.0003, 0.01, 0.999999999))) == 1
 }
 
 test "a raise that keeps nearly every count frees the rest in about the time of a sweep" {
   var counter = Counter<Int>.new(0.0002)
   for n in 0..4999 { counter.add([-1, n / 2]) }
-  limits = tasks.Limits { cpu: :total(1us * counter.survivor_count() / 10) }
-  for is_change in [false, true] {
-    left = tasks.isolated(limits, () => {
-      var own = copy counter
-      if is_change { own.set_error(0.0003) } else { own.add([]) }
-      own.survivor_count()
-    })
-
-    expect left == counter.survivor_count() - 2
-  }
+  expect left_after(counter, :ordinary_sweep) == counter.survivor_count() - 2
+  expect left_after(counter, :set_error(0.0003)) == counter.survivor_count() - 2
 }
