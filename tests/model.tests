@@ -277,7 +277,7 @@ fn questions(error: ErrorShare) -> List<Asked> {
   ]
 }
 
-fn check_other_answers(counter: Counter<Item>, past: [Step]) {
+fn check_all_but_associations(counter: Counter<Item>, past: [Step]) {
   check_counts(counter, past)
   check_frequent(counter, past, counter.error + 0.000000001)
   check_frequent(counter, past, counter.error * 2)
@@ -289,9 +289,15 @@ fn check_other_answers(counter: Counter<Item>, past: [Step]) {
   }
 }
 
+fn check_all_answers(counter: Counter<Item>, past: [Step]) {
+  check_all_but_associations(counter, past)
+  check_associations(counter, past)
+}
+
 // What a user may ask of a counter. `lower_fully` takes the finest setting that it will.
 type Call = add(List<Item>) | set_error(Percent) | lower_fully
 type Percent = Int where 1 <= it <= 50
+type Calls = List<Call> where it.size <= 64
 
 fn Call.make(self, edit counter: Counter<Item>, edit past: List<Step>) {
   match self {
@@ -362,36 +368,6 @@ fn changing_fashions(seed: Int) -> List<List<Item>> {
   stream
 }
 
-test "answers agree with the true counts after every basket" (stream: List<List<Item>>) {
-  set_time_limit(120s)
-  for error in errors { check_stream(stream, error, 1, check_other_answers) }
-}
-
-test "answers agree with the true counts as items go in and out of fashion" {
-  check_stream(changing_fashions(each(0..5)), each(errors), 7, check_other_answers)
-}
-
-test "associations agree with the true counts after every basket" (stream: List<List<Item>>) {
-  set_time_limit(120s)
-  for error in errors { check_stream(stream, error, 1, check_associations) }
-}
-
-test "associations agree with the true counts as items go in and out of fashion" {
-  check_stream(changing_fashions(each(0..5)), each(errors), 7, check_associations)
-}
-
-fn check_all_answers(counter: Counter<Item>, past: [Step]) {
-  check_other_answers(counter, past)
-  check_associations(counter, past)
-}
-
-type Calls = List<Call> where it.size <= 64
-
-test "answers agree with the true counts after every change of setting" (calls: Calls) {
-  set_time_limit(120s)
-  for error in errors { check_calls(calls, error, 1, check_all_answers) }
-}
-
 // The settings drift upward, since a counter that has been at the coarsest can hardly be changed.
 fn fashions_and_changes(seed: Int) -> List<Call> {
   var rng = random.new(seed), calls = List<Call>()
@@ -405,6 +381,29 @@ fn fashions_and_changes(seed: Int) -> List<Call> {
   }
 
   calls
+}
+
+test "answers agree with the true counts after every basket" (stream: List<List<Item>>) {
+  set_time_limit(120s)
+  for error in errors { check_stream(stream, error, 1, check_all_but_associations) }
+}
+
+test "answers agree with the true counts as items go in and out of fashion" {
+  check_stream(changing_fashions(each(0..5)), each(errors), 7, check_all_but_associations)
+}
+
+test "associations agree with the true counts after every basket" (stream: List<List<Item>>) {
+  set_time_limit(120s)
+  for error in errors { check_stream(stream, error, 1, check_associations) }
+}
+
+test "associations agree with the true counts as items go in and out of fashion" {
+  check_stream(changing_fashions(each(0..5)), each(errors), 7, check_associations)
+}
+
+test "answers agree with the true counts after every change of setting" (calls: Calls) {
+  set_time_limit(120s)
+  for error in errors { check_calls(calls, error, 1, check_all_answers) }
 }
 
 test "answers agree with the true counts as both fashions and the setting change" {
