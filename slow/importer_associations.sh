@@ -3,7 +3,7 @@
 # empty cache, even one type of item takes over a minute. Run it from the project's top.
 . test/support/importer.sh
 
-cat > src/main.stet <<'END'
+prove_and_release <<'END'
 import local/together { Association, Counter }
 
 data Place { aisle: u16, shelf: Text? }
@@ -36,6 +36,4 @@ fn main() {
 }
 END
 
-stet prove
-stet release
 prints 2 2 2 2

@@ -3,7 +3,7 @@
 # its items, without this package's saved proofs. Optional items have taken the longest.
 . test/support/importer.sh
 
-cat > src/main.stet <<'END'
+prove_and_release <<'END'
 import local/together { Combination, Companion, Counter }
 
 fn common(brands: Counter<Text?>) -> List<Combination<Text?>> {
@@ -34,6 +34,4 @@ fn main() {
 }
 END
 
-stet prove
-stet release
 prints "1 1 3"

@@ -16,6 +16,13 @@ release() {
   stet release
 }
 
+# The same, but it has to pass `stet prove` first, which doesn't search as long as a release does.
+prove_and_release() {
+  cat > src/main.stet
+  stet prove
+  stet release
+}
+
 # Checks that the released program prints just these lines.
 prints() {
   out/main > "$work/printed" || return

@@ -1,9 +1,10 @@
 #!/bin/sh
-# A program that imports the package proves its types' claims again, for its own items. So a claim
-# that's too hard for that search would pass here, and stop a user's release.
+# A program whose items are a record, a variant and a tuple can be proved and released. It proves the
+# claims on the package's types again for each of those, so one that's too hard for that search would
+# pass the package's own proof, and still stop a user's release.
 . test/support/importer.sh
 
-cat > src/main.stet <<'END'
+prove_and_release <<'END'
 import local/together { Counter }
 
 data Place { aisle: u16, shelf: Text? }
@@ -26,6 +27,4 @@ fn main() {
 }
 END
 
-stet prove
-stet release
 prints "1 1 3" 0 25 "1 1 3" 0 25 "1 1 3" 0 25
