@@ -18,7 +18,9 @@
 
 ## Other rules
 - An empty basket, or one with a single item, still counts toward the total that shares are taken of. A refused one doesn't.
+- A lowering puts off the next sweep. To keep rule 12, it's refused if any sweep so far came more than one new interval before the new setting would have made it.
+- The memory that a burst took is freed at the first sweep that finds under a quarter as many counts.
 - A companion that only might be above the share is suggested, however wide its range is. Suggestions are never refused.
 - Answers that tie, the items in a combination, and an association's two given items come in no promised order.
 - A counter isn't saved, and lasts as long as its program. Answers have no JSON form.
-- The error setting is more than 0 and less than 1, and the basket limit is at least 2.
+- The error setting is more than 0 and less than 1, and the basket limit is at least 2. A lift is an exact decimal of 0 or more, with up to nine places.
